@@ -1,0 +1,27 @@
+// A battery pack, with its own charge, wear and temperature.
+
+pub const degree = 1_000  // Temperatures are in thousandths of a degree Celsius.
+const ambient = 25 * degree
+
+// Energy is in joules. A new pack holds 2 kWh and a scooter uses 25 Wh a km, which makes 80 km.
+const new_capacity = 7_200_000
+const joules_per_km = 90_000
+
+pub type BatteryId = Int where it >= 1
+type Joules = Int where 0 <= it <= new_capacity
+type Temperature = Int where 0 <= it <= 100 * degree
+
+pub type Battery {
+  pub readonly id: BatteryId,
+  pub readonly capacity: Joules = new_capacity,  // What it holds when full. Wear lowers this.
+  pub readonly charge: Joules = new_capacity,
+  pub readonly temperature: Temperature = ambient,
+} where capacity > 0 and charge <= capacity
+
+// A pack that's full and unworn.
+pub fn Battery.new(id: BatteryId) -> Battery { Battery { id } }
+
+pub fn Battery.charge_percent(self) -> Int { @charge * 100 / @capacity }
+pub fn Battery.health_percent(self) -> Int { @capacity * 100 / new_capacity }
+pub fn Battery.range_km(self) -> Int { @charge / joules_per_km }
+pub fn Battery.celsius(self) -> Int { @temperature / degree }

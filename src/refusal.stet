@@ -1,0 +1,4 @@
+// Why a request was refused. The caller gets "err" and the case's name, and nothing changes.
+pub type Refusal =
+  | unknown_command
+  | bad_arguments  // There are too many or too few, or one is malformed or out of range.

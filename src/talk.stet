@@ -1,0 +1,42 @@
+// Handles one connection: it reads each line, runs it as one change, and sends the reply.
+import net
+import shared_state
+import server/listener
+import ./commands
+import ./protocol
+import ./world { Shared }
+
+const max_line_size = 256
+
+pub const options: listener.Options = listener.Options {
+  idle_timeout: 10m,
+  request_read_timeout: 30s,
+  shutdown_timeout: 4s,
+}
+
+pub fn handle_connection(edit connection: listener.Connection) {
+  loop {
+    connection.mark_idle()  // A shutdown doesn't wait for a connection that is between requests.
+    line = connection.read_line(max_line_size)
+    reply = respond(line) catch refusal {
+      // The client may be speaking another protocol, so its later lines mustn't run as commands.
+      if refusal is :unknown_command { return connection.send("err {refusal.name}\n") }
+      "err {refusal.name}"
+    }
+
+    connection.send("{reply}\n")
+  }
+}
+
+fn respond(line: [u8]) -> Text {
+  request = protocol.parse(line)
+  shared_state.change(Shared, (state, _) => commands.run(edit state, request))
+}
+
+pub fn send_goodbye(socket: net.Conn, reason: listener.EndReason) {
+  match reason {
+    :full => _ = Net.write(socket, "err server_full\n")
+    :too_long => _ = Net.write(socket, "err line_too_long\n")
+    :draining | :idle | :stopped(_) | :closed | :aborted => {}
+  }
+}
