@@ -1,13 +1,17 @@
 // A battery pack, with its own charge, wear and temperature.
+import ./refusal { Refusal }
 
 pub const degree = 1_000  // Temperatures are in thousandths of a degree Celsius.
 const ambient = 25 * degree
+const warmest_ride = 60 * degree
 
 // Energy is in joules. A new pack holds 2 kWh and a scooter uses 25 Wh a km, which makes 80 km.
 const new_capacity = 7_200_000
 const joules_per_km = 90_000
+const wear_per_km = 72  // The capacity that a km uses up, which is 1% in 1,000 km.
 
 pub type BatteryId = Int where it >= 1
+pub type Km = Int where 1 <= it <= 1_000
 type Joules = Int where 0 <= it <= new_capacity
 type Temperature = Int where 0 <= it <= 100 * degree
 
@@ -17,6 +21,7 @@ pub type Battery {
   pub readonly charge: Joules = new_capacity,
   pub readonly temperature: Temperature = ambient,
 } where capacity > 0 and charge <= capacity
+  claim every method { @id == old @id }
 
 // A pack that's full and unworn.
 pub fn Battery.new(id: BatteryId) -> Battery { Battery { id } }
@@ -25,3 +30,16 @@ pub fn Battery.charge_percent(self) -> Int { @charge * 100 / @capacity }
 pub fn Battery.health_percent(self) -> Int { @capacity * 100 / new_capacity }
 pub fn Battery.range_km(self) -> Int { @charge / joules_per_km }
 pub fn Battery.celsius(self) -> Int { @temperature / degree }
+
+// Drains, wears and warms the pack. The more worn it is, the faster it warms.
+pub fn Battery.ride(edit self, km: Km) {
+  if km > @range_km() { fail Refusal.out_of_range }
+
+  warming_per_km = 400 + 10 * (100 - @health_percent())
+  if @temperature < warmest_ride {
+    @temperature = min(@temperature + km * warming_per_km, warmest_ride)
+  }
+
+  @charge -= km * joules_per_km
+  @capacity -= km * wear_per_km
+}

@@ -1,11 +1,25 @@
 // Carries out a request on the world. Nothing here waits.
-import ./protocol { Request }
+import ./protocol { Action, Request }
 import ./replies
+import ./rider { Name }
 import ./world { World }
 
 // Returns the reply. If it fails, discard the world.
 pub fn run(edit world: World, request: Request) -> Text {
   match request {
+    :act(name, action) => {
+      act(edit world, name, action)
+      replies.status(world, name)
+    }
+    :status(name) => replies.status(world, name)
     :lockers => replies.lockers(world)
+    :battery(id) => replies.battery(world, id)
+  }
+}
+
+fn act(edit world: World, name: Name, action: Action) {
+  match action {
+    :join => world.join(name)
+    :ride(km) => world.ride(name, km)
   }
 }

@@ -1,7 +1,19 @@
 // Words the replies. Each is "ok" and some key=value fields, or "ok count=N" and then N lines.
-import ./battery { Battery }
+import ./battery { Battery, BatteryId }
 import ./locker { Locker }
+import ./rider { Name }
 import ./world { World }
+
+pub fn status(world: World, name: Name) -> Text { "ok {battery_fields(world.rider(name).battery)}" }
+
+pub fn battery(world: World, id: BatteryId) -> Text {
+  place: Text = match world.place_of(id) {
+    :locker(at) => "locker={at + 1}"
+    :rider(name) => "rider={name}"
+  }
+
+  "ok {place} {battery_fields(world.battery(id))}"
+}
 
 pub fn lockers(world: World) -> Text {
   all = world.cabinet.lockers

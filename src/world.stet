@@ -1,16 +1,71 @@
-// All that's simulated, which every connection shares. A change runs on a draft, so one that's
-// refused leaves the world as it was.
-import shared_state { SharedState }
+// All that's simulated, which every connection shares: the cabinet, the riders and where each
+// battery is. A change runs on a draft, so one that's refused leaves the world as it was.
+import shared_state { SharedState, Table, Visitor }
+import ./battery { Battery, BatteryId, Km }
 import ./cabinet { Cabinet, LockerCount }
+import ./refusal { Refusal }
+import ./rider { Name, Rider }
+
+const max_riders = 100_000
 
 pub shared port Shared = SharedState<World>
 
-pub type World { pub readonly cabinet: Cabinet }
+pub type Place = locker(Size) | rider(Name)
+
+pub type World {
+  pub readonly cabinet: Cabinet,
+  riders: Table<Name, Rider> = Table(),
+  places: Table<Int, Place> = Table(),  // By the battery's id.
+  battery_count: Size,
+}
 
 pub fn World.new(lockers: LockerCount, batteries: Size) -> World {
   require batteries <= lockers
 
-  World { cabinet: Cabinet(lockers, batteries) }
+  var places = Table<Int, Place>()
+  for at in 0..batteries { places.put(at + 1, :locker(at)) }
+  World { cabinet: Cabinet(lockers, batteries), places, battery_count: batteries }
 }
 
-pub fn share(take world: World) -> SharedState<World> { shared_state.new(world) }
+fn World.visit_tables(edit self, edit visitor: Visitor) {
+  @riders.visit(edit visitor)
+  @places.visit(edit visitor)
+}
+
+pub fn share(take world: World) -> SharedState<World> {
+  shared_state.new(world, World.visit_tables)
+}
+
+// ## Looking things up
+
+pub fn World.rider(self, name: Name) -> Rider { @riders.get(name) else fail Refusal.no_such_rider }
+
+pub fn World.place_of(self, id: BatteryId) -> Place {
+  @places.get(id) else fail Refusal.no_such_battery
+}
+
+pub fn World.battery(self, id: BatteryId) -> Battery {
+  match @place_of(id) {
+    :locker(at) => @cabinet.lockers[at].battery else panic("a battery is in its place")
+    :rider(name) => @rider(name).battery
+  }
+}
+
+// ## On the road
+
+// Adds a rider, who brings a new battery.
+pub fn World.join(edit self, name: Name) {
+  if @riders.has(name) { fail Refusal.name_taken }
+  if @riders.size() >= max_riders { fail Refusal.too_many_riders }
+
+  id = @battery_count + 1
+  @riders.put(name, Rider { battery: Battery(id) })
+  @places.put(id, :rider(name))
+  @battery_count = id
+}
+
+pub fn World.ride(edit self, name: Name, km: Km) {
+  var pack = @rider(name).battery
+  pack.ride(km)
+  @riders.put(name, Rider { battery: pack })
+}
