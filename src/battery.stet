@@ -3,12 +3,14 @@ import ./refusal { Refusal }
 
 pub const degree = 1_000  // Temperatures are in thousandths of a degree Celsius.
 const ambient = 25 * degree
+const hot = 45 * degree
 const warmest_ride = 60 * degree
 
 // Energy is in joules. A new pack holds 2 kWh and a scooter uses 25 Wh a km, which makes 80 km.
 const new_capacity = 7_200_000
 const joules_per_km = 90_000
-const wear_per_km = 72  // The capacity that a km uses up, which is 1% in 1,000 km.
+const wear_per_km = 72      // The capacity that a km uses up, which is 1% in 1,000 km.
+const reserve_percent = 20  // A replacement has this much more charge than the trip needs.
 
 pub type BatteryId = Int where it >= 1
 pub type Km = Int where 1 <= it <= 1_000
@@ -30,6 +32,13 @@ pub fn Battery.charge_percent(self) -> Int { @charge * 100 / @capacity }
 pub fn Battery.health_percent(self) -> Int { @capacity * 100 / new_capacity }
 pub fn Battery.range_km(self) -> Int { @charge / joules_per_km }
 pub fn Battery.celsius(self) -> Int { @temperature / degree }
+
+pub fn Battery.is_hot(self) -> Bool { @temperature >= hot }
+
+// Whether it may be offered for a trip of this length.
+pub fn Battery.is_fit_for(self, km: Km) -> Bool {
+  not @is_hot() and @charge * 100 >= km * joules_per_km * (100 + reserve_percent)
+}
 
 // Drains, wears and warms the pack. The more worn it is, the faster it warms.
 pub fn Battery.ride(edit self, km: Km) {

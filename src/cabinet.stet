@@ -1,6 +1,8 @@
 // The cabinet's controller, which decides what locker each rider is sent to next.
-import ./battery { Battery }
+import ./battery { Battery, Km }
 import ./locker { Locker }
+import ./refusal { Refusal }
+import ./rider { Name }
 
 pub type LockerCount = Int where 2 <= it <= 100
 
@@ -13,5 +15,75 @@ pub fn Cabinet.new(lockers: LockerCount, batteries: Size) -> Cabinet {
       lockers,
       at => Locker(if at < batteries { Battery(at + 1) } else { none }),
     ),
+  }
+}
+
+// ## Finding lockers
+
+pub fn Cabinet.visited_by(self, name: Name) -> Size? {
+  @lockers.find_where(each => each.is_visited_by(name))
+}
+
+fn Cabinet.holding_for(self, name: Name) -> Size? {
+  @lockers.find_where(each => each.held_for == name)
+}
+
+fn Cabinet.vacancy(self) -> Size? { @lockers.find_where(each => each.is_vacant()) }
+
+// Picks the least charged battery that's fit for the trip, which saves the rest for longer ones.
+fn Cabinet.replacement(self, km: Km) -> Size? {
+  var best: Size? = none, least_charge = 0
+  for at, each in @lockers {
+    if each.can_offer(km)
+        and each.battery is some(pack)
+        and (best is none or pack.charge < least_charge) {
+      best = at
+      least_charge = pack.charge
+    }
+  }
+
+  best
+}
+
+fn Cabinet.check_exists(self, at: Size) {
+  if at >= @lockers.size { fail Refusal.no_such_locker }
+}
+
+// ## A swap
+
+// A rider whose battery is here already goes straight to a replacement. Nothing is reserved for
+// any other rider until they've handed theirs in.
+pub fn Cabinet.start_swap(edit self, name: Name, km: Km) {
+  if @visited_by(name) is not none { fail Refusal.in_progress }
+  replacement = @replacement(km) else fail Refusal.no_replacement
+  if @holding_for(name) is not none { return @lockers[replacement].offer(name, km) }
+
+  vacancy = @vacancy() else fail Refusal.no_empty_locker
+  @lockers[vacancy].await_deposit(name, km)
+}
+
+pub fn Cabinet.open(edit self, name: Name, at: Size) {
+  @check_exists(at)
+  @lockers[at].open(name)
+}
+
+pub fn Cabinet.insert(edit self, name: Name, at: Size, pack: Battery) {
+  @check_exists(at)
+  @lockers[at].insert(name, pack)
+}
+
+// The rider's own battery is held in `deposited_at`. If they take another, it becomes stock.
+pub fn Cabinet.remove(edit self, name: Name, at: Size, deposited_at: Size) -> Battery {
+  @check_exists(at)
+  pack = @lockers[at].remove(name)
+  @lockers[deposited_at].end_hold()
+  pack
+}
+
+pub fn Cabinet.close(edit self, name: Name, at: Size) {
+  @check_exists(at)
+  visit = @lockers[at].close(name)
+  if visit.step is :deposit(km) and @lockers[at].battery is not none {
+    if @replacement(km) is some(replacement) { @lockers[replacement].offer(name, km) }
   }
 }

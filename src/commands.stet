@@ -21,5 +21,10 @@ fn act(edit world: World, name: Name, action: Action) {
   match action {
     :join => world.join(name)
     :ride(km) => world.ride(name, km)
+    :swap(km) => world.start_swap(name, km)
+    :open(at) => world.open(name, at)
+    :insert(at) => world.insert(name, at)
+    :remove(at) => world.remove(name, at)
+    :close(at) => world.close(name, at)
   }
 }

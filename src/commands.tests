@@ -10,6 +10,14 @@ fn World.play(edit self, lines: [Str]) {
   for line in lines { expect @send(line).starts_with("ok") }
 }
 
+// Opens a locker, does something there and closes it. Returns the last reply.
+fn World.at_locker(edit self, command: Str, name: Str, number: Int) -> Text {
+  @play(["open {name} {number}", "{command} {name} {number}"])
+  @send("close {name} {number}")
+}
+
+fn World.locker_line(edit self, number: Int) -> Text { copy @send("lockers").lines()[number] }
+
 // Five lockers, with B1 to B3 in the first three. Ann has B4, and Bo has B5.
 fn world_after(lines: [Str]) -> World {
   var world = World(5, 3)
@@ -22,7 +30,7 @@ fn world_after(lines: [Str]) -> World {
 
 test "a rider joins with a new battery" {
   var world = world_after([])
-  expect world.send("join cem") == "ok battery=B6 charge=100 range=80 health=100 temp=25"
+  expect world.send("join cem") == "ok step=none battery=B6 charge=100 range=80 health=100 temp=25"
   expect world.send("battery B6")
     == "ok rider=cem battery=B6 charge=100 range=80 health=100 temp=25"
   expect world.send("battery B2").starts_with("ok locker=2 battery=B2 ")
@@ -54,4 +62,63 @@ test "a bad request is told why" {
   ] {
     expect world.send(line) == "err {refusal}"
   }
+}
+
+// ## A swap
+
+test "a rider hands in a spent battery and leaves with a full one" {
+  var world = world_after(["ride ann 40"])
+  expect world.send("swap ann 30").starts_with("ok step=deposit locker=4 door=unlatched")
+  expect world.send("open ann 4").starts_with("ok step=deposit locker=4 door=open")
+  expect world.send("insert ann 4").ends_with(" held=4")
+  expect world.send("close ann 4").starts_with("ok step=collect locker=1 door=unlatched")
+  expect world.locker_line(4).starts_with("locker=4 state=held door=latched rider=ann battery=B4 ")
+
+  world.play(["open ann 1"])
+  expect world.send("remove ann 1").starts_with("ok step=close locker=1 door=open")
+  expect world.send("close ann 1")
+    == "ok step=none battery=B1 charge=100 range=80 health=100 temp=25"
+  expect world.locker_line(4).starts_with("locker=4 state=stock door=latched battery=B4 charge=50")
+  expect world.send("battery B1").starts_with("ok rider=ann ")
+  expect world.send("battery B4").starts_with("ok locker=4 ")
+}
+
+test "the replacement is the least charged battery that covers the trip and a fifth more" {
+  for (km, number) in [(33, 4), (34, 2), (66, 2)] {
+    var world = world_after(["ride ann 40", "swap ann 30"])
+    _ = world.at_locker("insert", "ann", 4)
+    _ = world.at_locker("remove", "ann", 1)
+    world.play(["swap bo {km}"])
+    expect world.at_locker("insert", "bo", 1).starts_with("ok step=collect locker={number} ")
+  }
+}
+
+test "a swap that can't work is refused before the rider gives anything up" {
+  var world = world_after(["join cem"])
+  expect world.send("swap ann 67") == "err no_replacement"
+  world.play(["swap ann 5", "swap bo 5"])
+  expect world.send("swap ann 5") == "err in_progress"
+  expect world.send("swap cem 5") == "err no_empty_locker"
+}
+
+test "only the rider at a locker can use it, and only in a possible order" {
+  var world = world_after(["swap ann 5"])
+  expect world.send("open bo 4") == "err latched"
+  expect world.send("open ann 1") == "err latched"
+  expect world.send("open ann 6") == "err no_such_locker"
+  expect world.send("insert ann 4") == "err door_closed"
+  expect world.send("close ann 4") == "err door_closed"
+
+  world.play(["open ann 4"])
+  expect world.send("open ann 4") == "err door_open"
+  expect world.send("insert bo 4") == "err latched"
+  expect world.send("remove ann 4") == "err hands_full"
+
+  world.play(["insert ann 4", "remove ann 4", "insert ann 4"])
+  expect world.send("insert ann 4") == "err hands_empty"
+  expect world.send("ride ann 1") == "err hands_empty"
+
+  world.play(["close ann 4", "open ann 1", "remove ann 1"])
+  expect world.send("open ann 4") == "err latched"
+  expect world.send("insert ann 1") == "err wrong_step"
 }

@@ -1,6 +1,93 @@
 // One locker: its door, its latch, its charger and the battery inside.
-import ./battery { Battery }
+import ./battery { Battery, Km }
+import ./refusal { Refusal }
+import ./rider { Name }
 
-pub type Locker { pub readonly battery: Battery? }
+// What a rider is meant to do at a locker. The distance is that of their planned trip.
+pub type Step =
+  | deposit(Km)  // Put the spent battery in.
+  | collect(Km)  // Take the replacement out.
+  | close        // They have their battery, and only the door is left.
+
+// The latch is released, for this rider alone.
+pub data Visit { rider: Name, step: Step, is_open: Bool = false }
+
+pub type Locker {
+  pub readonly battery: Battery?,
+  pub readonly held_for: Name? = none,  // Who returned the battery, until they have another.
+  pub readonly visit: Visit? = none,    // With no visit, the door is closed and latched.
+}
 
 pub fn Locker.new(battery: Battery?) -> Locker { Locker { battery } }
+
+pub fn Locker.is_visited_by(self, name: Name) -> Bool {
+  @visit is some(visit) and visit.rider == name
+}
+
+pub fn Locker.is_vacant(self) -> Bool { @is_available() and @battery is none }
+
+pub fn Locker.can_offer(self, km: Km) -> Bool {
+  @is_available() and @battery is some(pack) and pack.is_fit_for(km)
+}
+
+fn Locker.is_available(self) -> Bool { @visit is none and @held_for is none }
+
+// ## What the controller does
+
+pub fn Locker.await_deposit(edit self, name: Name, km: Km) {
+  require @is_vacant()
+
+  @visit = Visit { rider: name, step: :deposit(km) }
+}
+
+pub fn Locker.offer(edit self, name: Name, km: Km) {
+  require @can_offer(km)
+
+  @visit = Visit { rider: name, step: :collect(km) }
+}
+
+pub fn Locker.end_hold(edit self) { @held_for = none }
+
+// ## What a rider does
+
+fn Locker.visit_by(self, name: Name) -> Visit {
+  visit = @visit else fail Refusal.latched
+  if visit.rider != name { fail Refusal.latched }
+  visit
+}
+
+fn Locker.open_visit_by(self, name: Name) -> Visit {
+  visit = @visit_by(name)
+  if not visit.is_open { fail Refusal.door_closed }
+  visit
+}
+
+pub fn Locker.open(edit self, name: Name) {
+  visit = @visit_by(name)
+  if visit.is_open { fail Refusal.door_open }
+  @visit = Visit { ..visit, is_open: true }
+}
+
+pub fn Locker.insert(edit self, name: Name, pack: Battery) {
+  visit = @open_visit_by(name)
+  if visit.step is not :deposit(_) or @battery is not none { fail Refusal.wrong_step }
+  @battery = pack
+  @held_for = name
+}
+
+pub fn Locker.remove(edit self, name: Name) -> Battery {
+  visit = @open_visit_by(name)
+  pack = @battery.take() else panic("a rider with empty hands is only let into a full locker")
+
+  // A rider who pulls their deposit out again may still put it back.
+  if visit.step is not :deposit(_) { @visit = Visit { ..visit, step: :close } }
+  @held_for = none
+  pack
+}
+
+// Closing the door latches it. Returns the visit that this ended.
+pub fn Locker.close(edit self, name: Name) -> Visit {
+  visit = @open_visit_by(name)
+  @visit = none
+  visit
+}

@@ -18,8 +18,8 @@ test "the flags set the cabinet's size" {
   with_server(["--lockers", "2", "--batteries", "1"], () => {
     expect send("app", "lockers").lines() == [
       "ok count=2",
-      "locker=1 state=ready battery=B1 charge=100 range=80 health=100 temp=25",
-      "locker=2 state=empty",
+      "locker=1 state=stock door=latched battery=B1 charge=100 range=80 health=100 temp=25",
+      "locker=2 state=empty door=latched",
     ]
   })
 }

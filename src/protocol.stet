@@ -6,13 +6,25 @@ import ./rider { Name }
 pub type Request = act(Name, Action) | status(Name) | lockers | battery(BatteryId)
 
 // Something that a rider does.
-pub type Action = join | ride(Km)
+pub type Action =
+  | join
+  | ride(Km)
+  | swap(Km)
+  | open(locker: Size)
+  | insert(locker: Size)
+  | remove(locker: Size)
+  | close(locker: Size)
 
 pub fn parse(line: [u8]) -> Request {
   text = line.utf8() else fail Refusal.unknown_command
   match text.words().list() {
     ["join", name] => :act(parse_name(name), :join)
     ["ride", name, km] => :act(parse_name(name), :ride(parse_km(km)))
+    ["swap", name, km] => :act(parse_name(name), :swap(parse_km(km)))
+    ["open", name, number] => :act(parse_name(name), :open(parse_locker(number)))
+    ["insert", name, number] => :act(parse_name(name), :insert(parse_locker(number)))
+    ["remove", name, number] => :act(parse_name(name), :remove(parse_locker(number)))
+    ["close", name, number] => :act(parse_name(name), :close(parse_locker(number)))
     ["status", name] => :status(parse_name(name))
     ["lockers"] => :lockers
     ["battery", id] => :battery(parse_battery(id))
@@ -21,7 +33,10 @@ pub fn parse(line: [u8]) -> Request {
   }
 }
 
-fn is_command(word: Str) -> Bool { word is "join" | "ride" | "status" | "lockers" | "battery" }
+fn is_command(word: Str) -> Bool {
+  word is "join" | "ride" | "swap" | "open" | "insert" | "remove" | "close" | "status" | "lockers"
+    | "battery"
+}
 
 fn valid<T>(take argument: T?) -> T { argument else fail Refusal.bad_arguments }
 
@@ -32,3 +47,6 @@ fn parse_km(word: Str) -> Km { valid(Km.of(parse_number(word))) }
 fn parse_battery(word: Str) -> BatteryId {
   valid(BatteryId.of(parse_number(valid(word.strip_prefix("B")))))
 }
+
+// Lockers are numbered from 1 in the protocol, and from 0 everywhere else.
+fn parse_locker(word: Str) -> Size { valid(Size.of(parse_number(word) - 1)) }

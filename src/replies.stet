@@ -1,10 +1,18 @@
 // Words the replies. Each is "ok" and some key=value fields, or "ok count=N" and then N lines.
 import ./battery { Battery, BatteryId }
-import ./locker { Locker }
+import ./locker { Locker, Step }
 import ./rider { Name }
 import ./world { World }
 
-pub fn status(world: World, name: Name) -> Text { "ok {battery_fields(world.rider(name).battery)}" }
+// What the rider should do next, and then where their battery is.
+pub fn status(world: World, name: Name) -> Text {
+  belongings: Text = match world.rider(name) {
+    :carrying(pack) => battery_fields(pack)
+    :deposited(at) => "held={at + 1}"
+  }
+
+  "ok {visit_fields(world, name)} {belongings}"
+}
 
 pub fn battery(world: World, id: BatteryId) -> Text {
   place: Text = match world.place_of(id) {
@@ -26,9 +34,37 @@ fn listing(lines: [Text]) -> Text {
   reply
 }
 
+fn visit_fields(world: World, name: Name) -> Text {
+  at = world.cabinet.visited_by(name) else return "step=none"
+  visited = world.cabinet.lockers[at]
+  visit = visited.visit else panic("that locker has a visit")
+  "step={step_name(visit.step)} locker={at + 1} door={door_name(visited)}"
+}
+
+fn step_name(step: Step) -> Str {
+  match step {
+    :deposit(_) => "deposit"
+    :collect(_) => "collect"
+    :close => "close"
+  }
+}
+
+fn door_name(locker: Locker) -> Str {
+  visit = locker.visit else return "latched"
+  if visit.is_open { "open" } else { "unlatched" }
+}
+
 fn locker_fields(locker: Locker) -> Text {
-  inside = locker.battery else return "state=empty"
-  "state=ready {battery_fields(inside)}"
+  var fields = "state={state_name(locker)} door={door_name(locker)}"
+  if (locker.visit?.rider else locker.held_for) is some(name) { fields.add(" rider={name}") }
+  if locker.battery is some(pack) { fields.add(" {battery_fields(pack)}") }
+  fields
+}
+
+fn state_name(locker: Locker) -> Str {
+  if locker.visit is some(visit) { return step_name(visit.step) }
+  pack = locker.battery else return "empty"
+  if locker.held_for is not none { "held" } else if pack.is_hot() { "hot" } else { "stock" }
 }
 
 fn battery_fields(pack: Battery) -> Text {

@@ -3,7 +3,8 @@ import ./battery { Battery }
 
 pub type Name = Text where is_name(it)
 
-pub data Rider { battery: Battery }
+// A rider always has one battery: in their hands, or in the locker that holds it for them.
+pub type Rider = carrying(Battery) | deposited(locker: Size)
 
 fn is_name(text: Str) -> Bool {
   1 <= text.size <= 64 and text.bytes.all(c => c is 'a'..='z' | 'A'..='Z' | '0'..='9' | '-' | '_')

@@ -47,8 +47,13 @@ pub fn World.place_of(self, id: BatteryId) -> Place {
 pub fn World.battery(self, id: BatteryId) -> Battery {
   match @place_of(id) {
     :locker(at) => @cabinet.lockers[at].battery else panic("a battery is in its place")
-    :rider(name) => @rider(name).battery
+    :rider(name) => @carried_by(name)
   }
+}
+
+fn World.carried_by(self, name: Name) -> Battery {
+  :carrying(pack) = @rider(name) else fail Refusal.hands_empty
+  pack
 }
 
 // ## On the road
@@ -59,13 +64,48 @@ pub fn World.join(edit self, name: Name) {
   if @riders.size() >= max_riders { fail Refusal.too_many_riders }
 
   id = @battery_count + 1
-  @riders.put(name, Rider { battery: Battery(id) })
+  @riders.put(name, :carrying(Battery(id)))
   @places.put(id, :rider(name))
   @battery_count = id
 }
 
 pub fn World.ride(edit self, name: Name, km: Km) {
-  var pack = @rider(name).battery
+  var pack = @carried_by(name)
   pack.ride(km)
-  @riders.put(name, Rider { battery: pack })
+  @riders.put(name, :carrying(pack))
+}
+
+// ## At the cabinet
+
+fn World.check_joined(self, name: Name) {
+  if not @riders.has(name) { fail Refusal.no_such_rider }
+}
+
+pub fn World.start_swap(edit self, name: Name, km: Km) {
+  @check_joined(name)
+  @cabinet.start_swap(name, km)
+}
+
+pub fn World.open(edit self, name: Name, at: Size) {
+  @check_joined(name)
+  @cabinet.open(name, at)
+}
+
+pub fn World.insert(edit self, name: Name, at: Size) {
+  pack = @carried_by(name)
+  @cabinet.insert(name, at, pack)
+  @riders.put(name, :deposited(at))
+  @places.put(pack.id, :locker(at))
+}
+
+pub fn World.remove(edit self, name: Name, at: Size) {
+  :deposited(deposited_at) = @rider(name) else fail Refusal.hands_full
+  pack = @cabinet.remove(name, at, deposited_at)
+  @riders.put(name, :carrying(pack))
+  @places.put(pack.id, :rider(name))
+}
+
+pub fn World.close(edit self, name: Name, at: Size) {
+  @check_joined(name)
+  @cabinet.close(name, at)
 }
