@@ -84,6 +84,18 @@ pub fn Cabinet.close(edit self, name: Name, at: Size) {
   @check_exists(at)
   visit = @lockers[at].close(name)
   if visit.step is :deposit(km) and @lockers[at].battery is not none {
-    if @replacement(km) is some(replacement) { @lockers[replacement].offer(name, km) }
+    @offer_or_give_back(name, km)
   }
+}
+
+// ## Recovering
+
+// Ends whatever the rider was doing, and lets them take back the battery that they handed in.
+pub fn Cabinet.cancel(edit self, name: Name) {
+  for edit each in @lockers { each.give_back(name) }
+}
+
+fn Cabinet.offer_or_give_back(edit self, name: Name, km: Km) {
+  replacement = @replacement(km) else return @cancel(name)
+  @lockers[replacement].offer(name, km)
 }

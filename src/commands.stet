@@ -26,5 +26,6 @@ fn act(edit world: World, name: Name, action: Action) {
     :insert(at) => world.insert(name, at)
     :remove(at) => world.remove(name, at)
     :close(at) => world.close(name, at)
+    :cancel => world.cancel(name)
   }
 }

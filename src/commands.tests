@@ -122,3 +122,53 @@ test "only the rider at a locker can use it, and only in a possible order" {
   expect world.send("open ann 4") == "err latched"
   expect world.send("insert ann 1") == "err wrong_step"
 }
+
+// ## Taking a battery back
+
+// Ann's whole swap, in which she gives B4 for B1.
+const anns_swap: List<Text> = [
+  "swap ann 5",
+  "open ann 4",
+  "insert ann 4",
+  "close ann 4",
+  "open ann 1",
+  "remove ann 1",
+  "close ann 1",
+]
+
+fn world_partway(steps: Size) -> World {
+  var world = world_after([])
+  for line in anns_swap[..steps] { world.play([line]) }
+  world
+}
+
+test "a rider who cancels at any step ends up with one battery, and the doors all latch" {
+  steps = each(0..=7)
+  var world = world_partway(steps)
+  reply = world.send("cancel ann")
+  if 3 <= steps <= 5 {
+    expect reply.starts_with("ok step=take_back locker=4 door=unlatched")
+    expect world.send("open ann 1") == "err latched"
+    _ = world.at_locker("remove", "ann", 4)
+  }
+
+  expect world.send("status ann")
+    .starts_with("ok step=none battery=B{if steps <= 5 { 4 } else { 1 }} ")
+  expect world.send("lockers").count("door=latched") == 5
+}
+
+test "when another rider gets the last replacement, the returned battery is given back" {
+  var world = World(3, 1)
+  world.play(["join ann", "join bo", "swap ann 5", "swap bo 5"])
+  expect world.at_locker("insert", "bo", 3).starts_with("ok step=collect locker=1 ")
+
+  // Bo's battery is full, but it's still his.
+  expect world.at_locker("insert", "ann", 2).starts_with("ok step=take_back locker=2 ")
+  expect world.at_locker("remove", "ann", 2).starts_with("ok step=none battery=B2 ")
+}
+
+test "a rider who leaves the replacement where it is may ask for another" {
+  var world = world_partway(5)
+  expect world.send("close ann 1") == "ok step=none held=4"
+  expect world.send("swap ann 10").starts_with("ok step=collect locker=1 ")
+}

@@ -7,6 +7,7 @@ import ./rider { Name }
 pub type Step =
   | deposit(Km)  // Put the spent battery in.
   | collect(Km)  // Take the replacement out.
+  | take_back    // Take their own battery out again.
   | close        // They have their battery, and only the door is left.
 
 // The latch is released, for this rider alone.
@@ -44,6 +45,12 @@ pub fn Locker.offer(edit self, name: Name, km: Km) {
   require @can_offer(km)
 
   @visit = Visit { rider: name, step: :collect(km) }
+}
+
+// Shuts the door if this rider is here, and unlatches it if their own battery is inside.
+pub fn Locker.give_back(edit self, name: Name) {
+  if @is_visited_by(name) { @visit = none }
+  if @held_for == name { @visit = Visit { rider: name, step: :take_back } }
 }
 
 pub fn Locker.end_hold(edit self) { @held_for = none }

@@ -14,6 +14,7 @@ pub type Action =
   | insert(locker: Size)
   | remove(locker: Size)
   | close(locker: Size)
+  | cancel
 
 pub fn parse(line: [u8]) -> Request {
   text = line.utf8() else fail Refusal.unknown_command
@@ -25,6 +26,7 @@ pub fn parse(line: [u8]) -> Request {
     ["insert", name, number] => :act(parse_name(name), :insert(parse_locker(number)))
     ["remove", name, number] => :act(parse_name(name), :remove(parse_locker(number)))
     ["close", name, number] => :act(parse_name(name), :close(parse_locker(number)))
+    ["cancel", name] => :act(parse_name(name), :cancel)
     ["status", name] => :status(parse_name(name))
     ["lockers"] => :lockers
     ["battery", id] => :battery(parse_battery(id))
@@ -34,8 +36,8 @@ pub fn parse(line: [u8]) -> Request {
 }
 
 fn is_command(word: Str) -> Bool {
-  word is "join" | "ride" | "swap" | "open" | "insert" | "remove" | "close" | "status" | "lockers"
-    | "battery"
+  word is "join" | "ride" | "swap" | "open" | "insert" | "remove" | "close" | "cancel" | "status"
+    | "lockers" | "battery"
 }
 
 fn valid<T>(take argument: T?) -> T { argument else fail Refusal.bad_arguments }

@@ -45,6 +45,7 @@ fn step_name(step: Step) -> Str {
   match step {
     :deposit(_) => "deposit"
     :collect(_) => "collect"
+    :take_back => "take_back"
     :close => "close"
   }
 }

@@ -109,3 +109,8 @@ pub fn World.close(edit self, name: Name, at: Size) {
   @check_joined(name)
   @cabinet.close(name, at)
 }
+
+pub fn World.cancel(edit self, name: Name) {
+  @check_joined(name)
+  @cabinet.cancel(name)
+}
