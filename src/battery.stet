@@ -5,10 +5,13 @@ pub const degree = 1_000  // Temperatures are in thousandths of a degree Celsius
 const ambient = 25 * degree
 const hot = 45 * degree
 const warmest_ride = 60 * degree
+const charging_temperature = 35 * degree
+const drift_per_second = 10  // How fast a pack cools or warms at rest, which is 0.6 °C a minute.
 
 // Energy is in joules. A new pack holds 2 kWh and a scooter uses 25 Wh a km, which makes 80 km.
 const new_capacity = 7_200_000
 const joules_per_km = 90_000
+const charger_watts = 1_000
 const wear_per_km = 72      // The capacity that a km uses up, which is 1% in 1,000 km.
 const reserve_percent = 20  // A replacement has this much more charge than the trip needs.
 
@@ -51,4 +54,23 @@ pub fn Battery.ride(edit self, km: Km) {
 
   @charge -= km * joules_per_km
   @capacity -= km * wear_per_km
+}
+
+// Lets time pass while the pack isn't used or charged.
+pub fn Battery.rest(edit self, seconds: Size) { @drift_toward(ambient, seconds) }
+
+pub fn Battery.accepts_charge(self) -> Bool { not @is_hot() and @charge < @capacity }
+
+pub fn Battery.charge_for_a_second(edit self) {
+  @charge = min(@charge + charger_watts, @capacity)
+  @drift_toward(charging_temperature, 1)
+}
+
+fn Battery.drift_toward(edit self, target: Temperature, seconds: Size) {
+  drift = seconds * drift_per_second
+  @temperature = if @temperature > target {
+    max(@temperature - drift, target)
+  } else {
+    min(@temperature + drift, target)
+  }
 }

@@ -99,3 +99,10 @@ fn Cabinet.offer_or_give_back(edit self, name: Name, km: Km) {
   replacement = @replacement(km) else return @cancel(name)
   @lockers[replacement].offer(name, km)
 }
+
+// ## Time
+
+// Lets one second pass.
+pub fn Cabinet.tick(edit self) {
+  for edit each in @lockers { each.tick() }
+}

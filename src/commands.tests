@@ -57,6 +57,7 @@ test "a bad request is told why" {
     ("ride ann 99999999999999999999", "bad_arguments"),
     ("ride cem 1", "no_such_rider"),
     ("status cem", "no_such_rider"),
+    ("advance 86401", "bad_arguments"),
     ("battery 1", "bad_arguments"),
     ("battery B6", "no_such_battery"),
   ] {
@@ -72,13 +73,15 @@ test "a rider hands in a spent battery and leaves with a full one" {
   expect world.send("open ann 4").starts_with("ok step=deposit locker=4 door=open")
   expect world.send("insert ann 4").ends_with(" held=4")
   expect world.send("close ann 4").starts_with("ok step=collect locker=1 door=unlatched")
-  expect world.locker_line(4).starts_with("locker=4 state=held door=latched rider=ann battery=B4 ")
+  expect world.locker_line(4)
+    .starts_with("locker=4 state=held door=latched charger=on rider=ann battery=B4 ")
 
   world.play(["open ann 1"])
   expect world.send("remove ann 1").starts_with("ok step=close locker=1 door=open")
   expect world.send("close ann 1")
     == "ok step=none battery=B1 charge=100 range=80 health=100 temp=25"
-  expect world.locker_line(4).starts_with("locker=4 state=stock door=latched battery=B4 charge=50")
+  expect world.locker_line(4)
+    .starts_with("locker=4 state=stock door=latched charger=on battery=B4 charge=50")
   expect world.send("battery B1").starts_with("ok rider=ann ")
   expect world.send("battery B4").starts_with("ok locker=4 ")
 }
@@ -171,4 +174,33 @@ test "a rider who leaves the replacement where it is may ask for another" {
   var world = world_partway(5)
   expect world.send("close ann 1") == "ok step=none held=4"
   expect world.send("swap ann 10").starts_with("ok step=collect locker=1 ")
+}
+
+// ## Time
+
+test "a hot return cools before it's charged or offered" {
+  var world = World(2, 1)
+  world.play(["join ann", "join bo", "ride ann 60", "swap ann 5"])
+  _ = world.at_locker("insert", "ann", 2)
+  _ = world.at_locker("remove", "ann", 1)
+
+  world.play(["advance 400"])
+  expect world.locker_line(2)
+    == "locker=2 state=hot door=latched charger=off battery=B2 charge=25 range=20 health=99 temp=45"
+  expect world.send("swap bo 5") == "err no_replacement"
+
+  world.play(["advance 3601"])
+  expect world.locker_line(2)
+    == "locker=2 state=stock door=latched charger=on battery=B2 charge=75 range=60 health=99 temp=35"
+
+  world.play(["advance 86400"])
+  expect world.locker_line(2)
+    == "locker=2 state=stock door=latched charger=off battery=B2 charge=100 range=79 health=99 temp=25"
+  expect world.send("swap bo 5").starts_with("ok step=deposit ")
+}
+
+test "a battery cools in a rider's hands" {
+  var world = world_after(["advance 500", "ride ann 50", "advance 1000"])
+  expect world.send("status ann").ends_with(" charge=37 range=30 health=99 temp=35")
+  expect world.send("ride ann 10").ends_with(" temp=39")
 }

@@ -33,7 +33,20 @@ pub fn Locker.can_offer(self, km: Km) -> Bool {
 
 fn Locker.is_available(self) -> Bool { @visit is none and @held_for is none }
 
+// The charger only runs behind a latched door.
+pub fn Locker.is_charging(self) -> Bool {
+  @visit is none and @battery is some(pack) and pack.accepts_charge()
+}
+
 // ## What the controller does
+
+// Lets one second pass.
+pub fn Locker.tick(edit self) {
+  is_charging = @is_charging()
+  if edit @battery is some(pack) {
+    if is_charging { pack.charge_for_a_second() } else { pack.rest(1) }
+  }
+}
 
 pub fn Locker.await_deposit(edit self, name: Name, km: Km) {
   require @is_vacant()

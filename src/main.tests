@@ -1,5 +1,5 @@
 // These tests run the real main on a simulated network and clock.
-import server/scenarios { checkpoint, send_sigterm, write_bytes }
+import server/scenarios { checkpoint, send_sigterm, wait, write_bytes }
 
 with scenarios
 
@@ -18,9 +18,23 @@ test "the flags set the cabinet's size" {
   with_server(["--lockers", "2", "--batteries", "1"], () => {
     expect send("app", "lockers").lines() == [
       "ok count=2",
-      "locker=1 state=stock door=latched battery=B1 charge=100 range=80 health=100 temp=25",
-      "locker=2 state=empty door=latched",
+      "locker=1 state=stock door=latched charger=off battery=B1 charge=100 range=80 health=100 temp=25",
+      "locker=2 state=empty door=latched charger=off",
     ]
+  })
+}
+
+test "time passes by itself, and advance adds to it" {
+  with_server([], () => {
+    wait(90.5s)
+    expect send("app", "advance 10") == "ok time=100"
+  })
+}
+
+test "a manual clock moves only by advance" {
+  with_server(["--manual-clock"], () => {
+    wait(90.5s)
+    expect send("app", "advance 10") == "ok time=10"
   })
 }
 

@@ -2,8 +2,14 @@
 import ./battery { BatteryId, Km }
 import ./refusal { Refusal }
 import ./rider { Name }
+import ./world { Seconds }
 
-pub type Request = act(Name, Action) | status(Name) | lockers | battery(BatteryId)
+pub type Request =
+  | act(Name, Action)
+  | status(Name)
+  | lockers
+  | battery(BatteryId)
+  | advance(Seconds)
 
 // Something that a rider does.
 pub type Action =
@@ -30,6 +36,7 @@ pub fn parse(line: [u8]) -> Request {
     ["status", name] => :status(parse_name(name))
     ["lockers"] => :lockers
     ["battery", id] => :battery(parse_battery(id))
+    ["advance", seconds] => :advance(valid(Seconds.of(parse_number(seconds))))
     [word, ..] if is_command(word) => fail Refusal.bad_arguments
     else => fail Refusal.unknown_command
   }
@@ -37,7 +44,7 @@ pub fn parse(line: [u8]) -> Request {
 
 fn is_command(word: Str) -> Bool {
   word is "join" | "ride" | "swap" | "open" | "insert" | "remove" | "close" | "cancel" | "status"
-    | "lockers" | "battery"
+    | "lockers" | "battery" | "advance"
 }
 
 fn valid<T>(take argument: T?) -> T { argument else fail Refusal.bad_arguments }

@@ -7,7 +7,7 @@ import ./world { World }
 // What the rider should do next, and then where their battery is.
 pub fn status(world: World, name: Name) -> Text {
   belongings: Text = match world.rider(name) {
-    :carrying(pack) => battery_fields(pack)
+    :carrying(_, _) => battery_fields(world.carried_by(name))
     :deposited(at) => "held={at + 1}"
   }
 
@@ -55,8 +55,12 @@ fn door_name(locker: Locker) -> Str {
   if visit.is_open { "open" } else { "unlatched" }
 }
 
+fn charger_name(locker: Locker) -> Str {
+  if locker.is_charging() { "on" } else { "off" }
+}
+
 fn locker_fields(locker: Locker) -> Text {
-  var fields = "state={state_name(locker)} door={door_name(locker)}"
+  var fields = "state={state_name(locker)} door={door_name(locker)} charger={charger_name(locker)}"
   if (locker.visit?.rider else locker.held_for) is some(name) { fields.add(" rider={name}") }
   if locker.battery is some(pack) { fields.add(" {battery_fields(pack)}") }
   fields
@@ -65,7 +69,8 @@ fn locker_fields(locker: Locker) -> Text {
 fn state_name(locker: Locker) -> Str {
   if locker.visit is some(visit) { return step_name(visit.step) }
   pack = locker.battery else return "empty"
-  if locker.held_for is not none { "held" } else if pack.is_hot() { "hot" } else { "stock" }
+  if locker.held_for is not none { return "held" }
+  if pack.is_hot() { "hot" } else { "stock" }
 }
 
 fn battery_fields(pack: Battery) -> Text {

@@ -10,9 +10,11 @@ const max_riders = 100_000
 
 pub shared port Shared = SharedState<World>
 
+pub type Seconds = Int where 0 <= it <= 86_400
 pub type Place = locker(Size) | rider(Name)
 
 pub type World {
+  pub readonly now: Size = 0,  // In simulated seconds since the start.
   pub readonly cabinet: Cabinet,
   riders: Table<Name, Rider> = Table(),
   places: Table<Int, Place> = Table(),  // By the battery's id.
@@ -51,8 +53,10 @@ pub fn World.battery(self, id: BatteryId) -> Battery {
   }
 }
 
-fn World.carried_by(self, name: Name) -> Battery {
-  :carrying(pack) = @rider(name) else fail Refusal.hands_empty
+pub fn World.carried_by(self, name: Name) -> Battery {
+  :carrying(last_seen, as_of) = @rider(name) else fail Refusal.hands_empty
+  var pack = last_seen
+  pack.rest(@now - as_of)
   pack
 }
 
@@ -64,7 +68,7 @@ pub fn World.join(edit self, name: Name) {
   if @riders.size() >= max_riders { fail Refusal.too_many_riders }
 
   id = @battery_count + 1
-  @riders.put(name, :carrying(Battery(id)))
+  @riders.put(name, :carrying(Battery(id), @now))
   @places.put(id, :rider(name))
   @battery_count = id
 }
@@ -72,7 +76,7 @@ pub fn World.join(edit self, name: Name) {
 pub fn World.ride(edit self, name: Name, km: Km) {
   var pack = @carried_by(name)
   pack.ride(km)
-  @riders.put(name, :carrying(pack))
+  @riders.put(name, :carrying(pack, @now))
 }
 
 // ## At the cabinet
@@ -101,7 +105,7 @@ pub fn World.insert(edit self, name: Name, at: Size) {
 pub fn World.remove(edit self, name: Name, at: Size) {
   :deposited(deposited_at) = @rider(name) else fail Refusal.hands_full
   pack = @cabinet.remove(name, at, deposited_at)
-  @riders.put(name, :carrying(pack))
+  @riders.put(name, :carrying(pack, @now))
   @places.put(pack.id, :rider(name))
 }
 
@@ -113,4 +117,14 @@ pub fn World.close(edit self, name: Name, at: Size) {
 pub fn World.cancel(edit self, name: Name) {
   @check_joined(name)
   @cabinet.cancel(name)
+}
+
+// ## Time
+
+// This goes a second at a time, so one long wait has the same outcome as many short ones.
+pub fn World.advance(edit self, seconds: Seconds) {
+  for _ in 0..seconds {
+    @now += 1
+    @cabinet.tick()
+  }
 }
