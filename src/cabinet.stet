@@ -1,7 +1,8 @@
 // The cabinet's controller, which decides what locker each rider is sent to next.
 import ./battery { Battery, Km }
-import ./locker { Locker }
+import ./locker { Locker, Visit }
 import ./refusal { Refusal }
+import ./reports { Abandonment, How, Incident }
 import ./rider { Name }
 
 pub type LockerCount = Int where 2 <= it <= 100
@@ -80,11 +81,13 @@ pub fn Cabinet.remove(edit self, name: Name, at: Size, deposited_at: Size) -> Ba
   pack
 }
 
-pub fn Cabinet.close(edit self, name: Name, at: Size) {
+pub fn Cabinet.close(edit self, name: Name, at: Size) -> List<Incident> {
   @check_exists(at)
   visit = @lockers[at].close(name)
-  if visit.step is :deposit(km) and @lockers[at].battery is not none {
-    @offer_or_give_back(name, km)
+  match visit.step {
+    :deposit(km) if @lockers[at].battery is not none => @offer_or_give_back(name, km)
+    :deposit(_) | :collect(_) | :take_back => [@abandoned(at, visit, :closed_early)]
+    :close => []
   }
 }
 
@@ -95,14 +98,28 @@ pub fn Cabinet.cancel(edit self, name: Name) {
   for edit each in @lockers { each.give_back(name) }
 }
 
-fn Cabinet.offer_or_give_back(edit self, name: Name, km: Km) {
-  replacement = @replacement(km) else return @cancel(name)
+fn Cabinet.offer_or_give_back(edit self, name: Name, km: Km) -> List<Incident> {
+  replacement = @replacement(km) else {
+    @cancel(name)
+    return [:failed(name)]
+  }
+
   @lockers[replacement].offer(name, km)
+  []
 }
 
-// ## Time
+// Lets one second pass, and reports the visits whose time is up.
+pub fn Cabinet.tick(edit self) -> List<Incident> {
+  var incidents = List<Incident>()
+  for at in 0..@lockers.size {
+    visit = @lockers[at].tick() else continue
+    incidents.push(@abandoned(at, visit, if visit.is_open { :left_open } else { :never_opened }))
+  }
 
-// Lets one second pass.
-pub fn Cabinet.tick(edit self) {
-  for edit each in @lockers { each.tick() }
+  incidents
+}
+
+fn Cabinet.abandoned(self, at: Size, visit: Visit, how: How) -> Incident {
+  Visit { rider, step, .. } = visit
+  :abandoned(Abandonment { rider, locker: at, step, how, held: @holding_for(rider) })
 }

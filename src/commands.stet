@@ -14,6 +14,7 @@ pub fn run(edit world: World, request: Request) -> Text {
     :status(name) => replies.status(world, name)
     :lockers => replies.lockers(world)
     :battery(id) => replies.battery(world, id)
+    :reports(after) => replies.reports(world, after)
     :advance(seconds) => {
       world.advance(seconds)
       "ok time={world.now}"

@@ -168,6 +168,7 @@ test "when another rider gets the last replacement, the returned battery is give
   // Bo's battery is full, but it's still his.
   expect world.at_locker("insert", "ann", 2).starts_with("ok step=take_back locker=2 ")
   expect world.at_locker("remove", "ann", 2).starts_with("ok step=none battery=B2 ")
+  expect world.send("reports") == "ok count=1\nreport=1 time=0 kind=failed rider=ann"
 }
 
 test "a rider who leaves the replacement where it is may ask for another" {
@@ -203,4 +204,53 @@ test "a battery cools in a rider's hands" {
   var world = world_after(["advance 500", "ride ann 50", "advance 1000"])
   expect world.send("status ann").ends_with(" charge=37 range=30 health=99 temp=35")
   expect world.send("ride ann 10").ends_with(" temp=39")
+}
+
+// ## Walking away
+
+test "a swap that's left at any step is reported after a minute, and the doors all latch" {
+  (steps, report) = each(
+    (1, "locker=4 step=deposit how=never_opened"),
+    (2, "locker=4 step=deposit how=left_open"),
+    (3, "locker=4 step=deposit how=left_open held=4"),
+    (4, "locker=1 step=collect how=never_opened held=4"),
+    (5, "locker=1 step=collect how=left_open held=4"),
+    (6, "locker=1 step=close how=left_open"),
+  )
+  var world = world_partway(steps)
+  world.play(["advance 59"])
+  expect world.send("status ann").contains(" seconds=1 ")
+  expect world.send("reports") == "ok count=0"
+
+  world.play(["advance 500"])
+  expect world.send("reports") == "ok count=1\nreport=1 time=60 kind=abandoned rider=ann {report}"
+  expect world.send("lockers").count("door=latched") == 5
+}
+
+test "a swap that's finished or canceled isn't reported" {
+  var world = world_partway(7)
+  world.play(["swap bo 5", "cancel bo", "advance 100"])
+  expect world.send("reports") == "ok count=0"
+}
+
+test "closing a door without moving the battery abandons the swap at once" {
+  var world = world_after(["swap ann 5", "open ann 4"])
+  expect world.send("close ann 4").starts_with("ok step=none battery=B4 ")
+  expect world.send("reports").ends_with(" rider=ann locker=4 step=deposit how=closed_early")
+}
+
+test "a battery is held for its rider for as long as they stay away" {
+  var world = World(3, 1)
+  world.play(["join ann", "join bo", "ride ann 9", "swap ann 5"])
+  _ = world.at_locker("insert", "ann", 2)
+  world.play(["advance 86400", "swap bo 60"])
+
+  // Ann's has charged, and is now the better match for Bo's trip.
+  expect world.at_locker("insert", "bo", 3).starts_with("ok step=collect locker=1 ")
+  world.play(["cancel ann", "advance 86400"])
+  expect world.send("reports 2")
+    .ends_with(" rider=ann locker=2 step=take_back how=never_opened held=2")
+
+  world.play(["cancel ann"])
+  expect world.at_locker("remove", "ann", 2).starts_with("ok step=none battery=B2 charge=100 ")
 }

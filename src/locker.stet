@@ -3,6 +3,8 @@ import ./battery { Battery, Km }
 import ./refusal { Refusal }
 import ./rider { Name }
 
+const seconds_per_visit = 60
+
 // What a rider is meant to do at a locker. The distance is that of their planned trip.
 pub type Step =
   | deposit(Km)  // Put the spent battery in.
@@ -11,7 +13,14 @@ pub type Step =
   | close        // They have their battery, and only the door is left.
 
 // The latch is released, for this rider alone.
-pub data Visit { rider: Name, step: Step, is_open: Bool = false }
+pub data Visit {
+  rider: Name,
+  step: Step,
+  is_open: Bool = false,
+  seconds_left: SecondsLeft = seconds_per_visit,
+}
+
+type SecondsLeft = Int where 1 <= it <= seconds_per_visit
 
 pub type Locker {
   pub readonly battery: Battery?,
@@ -40,12 +49,17 @@ pub fn Locker.is_charging(self) -> Bool {
 
 // ## What the controller does
 
-// Lets one second pass.
-pub fn Locker.tick(edit self) {
+// Lets one second pass. A visit whose time is up is ended and returned, and the door shuts itself.
+pub fn Locker.tick(edit self) -> Visit? {
   is_charging = @is_charging()
   if edit @battery is some(pack) {
     if is_charging { pack.charge_for_a_second() } else { pack.rest(1) }
   }
+
+  edit visit = @visit else return none
+  if visit.seconds_left == 1 { return @visit.take() }
+  visit.seconds_left -= 1
+  none
 }
 
 pub fn Locker.await_deposit(edit self, name: Name, km: Km) {

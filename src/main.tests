@@ -1,5 +1,6 @@
 // These tests run the real main on a simulated network and clock.
-import server/scenarios { checkpoint, send_sigterm, wait, write_bytes }
+import tasks
+import server/scenarios { checkpoint, close, send_sigterm, wait, write_bytes }
 
 with scenarios
 
@@ -35,6 +36,35 @@ test "a manual clock moves only by advance" {
   with_server(["--manual-clock"], () => {
     wait(90.5s)
     expect send("app", "advance 10") == "ok time=10"
+  })
+}
+
+test "a swap outlives its connection, and is abandoned in real time" {
+  with_server([], () => {
+    _ = send("app", "join ann\nswap ann 5\nopen ann 7\ninsert ann 7")
+    close("app")
+    expect send("app", "close ann 7").starts_with("ok step=collect locker=1 ")
+
+    close("app")
+    wait(61s)
+    expect send("fleet", "reports").ends_with(" locker=1 step=collect how=never_opened held=7")
+    expect send("app", "cancel ann").starts_with("ok step=take_back locker=7 ")
+  })
+}
+
+test "of riders who race for one battery, one gets it and the others get their own back" {
+  with_server(["--lockers", "4", "--batteries", "1"], () => {
+    for number in 2..=4 {
+      name = "rider-{number}"
+      _ = send(name, "join {name}\nswap {name} 5\nopen {name} {number}\ninsert {name} {number}")
+    }
+
+    replies = simulate(only: [], () => {
+      tasks.map_index(3, at => send("rider-{at + 2}", "close rider-{at + 2} {at + 2}"))
+    })
+
+    expect replies.count(reply => reply.starts_with("ok step=collect locker=1 ")) == 1
+    expect replies.count(reply => reply.starts_with("ok step=take_back ")) == 2
   })
 }
 

@@ -9,6 +9,7 @@ pub type Request =
   | status(Name)
   | lockers
   | battery(BatteryId)
+  | reports(after: Size)
   | advance(Seconds)
 
 // Something that a rider does.
@@ -36,6 +37,8 @@ pub fn parse(line: [u8]) -> Request {
     ["status", name] => :status(parse_name(name))
     ["lockers"] => :lockers
     ["battery", id] => :battery(parse_battery(id))
+    ["reports"] => :reports(0)
+    ["reports", after] => :reports(valid(Size.of(parse_number(after))))
     ["advance", seconds] => :advance(valid(Seconds.of(parse_number(seconds))))
     [word, ..] if is_command(word) => fail Refusal.bad_arguments
     else => fail Refusal.unknown_command
@@ -44,7 +47,7 @@ pub fn parse(line: [u8]) -> Request {
 
 fn is_command(word: Str) -> Bool {
   word is "join" | "ride" | "swap" | "open" | "insert" | "remove" | "close" | "cancel" | "status"
-    | "lockers" | "battery" | "advance"
+    | "lockers" | "battery" | "reports" | "advance"
 }
 
 fn valid<T>(take argument: T?) -> T { argument else fail Refusal.bad_arguments }

@@ -1,6 +1,7 @@
 // Words the replies. Each is "ok" and some key=value fields, or "ok count=N" and then N lines.
 import ./battery { Battery, BatteryId }
 import ./locker { Locker, Step }
+import ./reports { Incident }
 import ./rider { Name }
 import ./world { World }
 
@@ -28,6 +29,13 @@ pub fn lockers(world: World) -> Text {
   listing(List.filled_by(all.size, at => "locker={at + 1} {locker_fields(all[at])}"))
 }
 
+pub fn reports(world: World, after: Size) -> Text {
+  page = world.reports.page_after(after)
+  listing(
+    page.map(each => "report={each.number} time={each.time} {incident_fields(each.incident)}")
+  )
+}
+
 fn listing(lines: [Text]) -> Text {
   var reply = "ok count={lines.size}"
   for line in lines { reply.add("\n{line}") }
@@ -39,6 +47,7 @@ fn visit_fields(world: World, name: Name) -> Text {
   visited = world.cabinet.lockers[at]
   visit = visited.visit else panic("that locker has a visit")
   "step={step_name(visit.step)} locker={at + 1} door={door_name(visited)}"
+    + " seconds={visit.seconds_left}"
 }
 
 fn step_name(step: Step) -> Str {
@@ -76,4 +85,16 @@ fn state_name(locker: Locker) -> Str {
 fn battery_fields(pack: Battery) -> Text {
   "battery=B{pack.id} charge={pack.charge_percent()} range={pack.range_km()}"
     + " health={pack.health_percent()} temp={pack.celsius()}"
+}
+
+fn incident_fields(incident: Incident) -> Text {
+  match incident {
+    :abandoned(left) => {
+      var fields = "kind=abandoned rider={left.rider} locker={left.locker + 1}"
+      fields.add(" step={step_name(left.step)} how={left.how.name}")
+      if left.held is some(at) { fields.add(" held={at + 1}") }
+      fields
+    }
+    :failed(name) => "kind=failed rider={name}"
+  }
 }

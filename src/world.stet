@@ -4,6 +4,7 @@ import shared_state { SharedState, Table, Visitor }
 import ./battery { Battery, BatteryId, Km }
 import ./cabinet { Cabinet, LockerCount }
 import ./refusal { Refusal }
+import ./reports { Reports }
 import ./rider { Name, Rider }
 
 const max_riders = 100_000
@@ -16,6 +17,7 @@ pub type Place = locker(Size) | rider(Name)
 pub type World {
   pub readonly now: Size = 0,  // In simulated seconds since the start.
   pub readonly cabinet: Cabinet,
+  pub readonly reports: Reports = Reports(),
   riders: Table<Name, Rider> = Table(),
   places: Table<Int, Place> = Table(),  // By the battery's id.
   battery_count: Size,
@@ -30,6 +32,7 @@ pub fn World.new(lockers: LockerCount, batteries: Size) -> World {
 }
 
 fn World.visit_tables(edit self, edit visitor: Visitor) {
+  @reports.visit_tables(edit visitor)
   @riders.visit(edit visitor)
   @places.visit(edit visitor)
 }
@@ -111,7 +114,7 @@ pub fn World.remove(edit self, name: Name, at: Size) {
 
 pub fn World.close(edit self, name: Name, at: Size) {
   @check_joined(name)
-  @cabinet.close(name, at)
+  @reports.add(@now, @cabinet.close(name, at))
 }
 
 pub fn World.cancel(edit self, name: Name) {
@@ -125,6 +128,6 @@ pub fn World.cancel(edit self, name: Name) {
 pub fn World.advance(edit self, seconds: Seconds) {
   for _ in 0..seconds {
     @now += 1
-    @cabinet.tick()
+    @reports.add(@now, @cabinet.tick())
   }
 }

@@ -1,0 +1,50 @@
+// What the cabinet reports to the fleet.
+import shared_state { Queue, Visitor }
+import ./locker { Step }
+import ./rider { Name }
+
+const max_kept = 100_000
+const page_size = 100
+
+pub type Incident =
+  | abandoned(Abandonment)
+  | failed(rider: Name)  // The swap had begun, and the cabinet couldn't finish it.
+
+pub data Abandonment {
+  rider: Name,
+  locker: Size,
+  step: Step,
+  how: How,
+  held: Size?,  // The locker that still has the rider's battery.
+}
+
+pub type How = never_opened | left_open | closed_early
+
+// Reports are numbered from 1.
+pub data Report { number: Size, time: Size, incident: Incident }
+
+pub type Reports { latest: Queue<Report> = Queue(), count: Size = 0 }
+
+pub fn Reports.new() -> Reports { Reports {} }
+
+pub fn Reports.visit_tables(edit self, edit visitor: Visitor) { @latest.visit(edit visitor) }
+
+pub fn Reports.add(edit self, time: Size, incidents: [Incident], limit: Size = max_kept) {
+  for incident in incidents {
+    @count += 1
+    @latest.push_back(Report { number: @count, time, incident })
+    if @latest.size() > limit { @latest.pop_front() }
+  }
+}
+
+// The oldest reports that are still kept, of those with a higher number.
+pub fn Reports.page_after(self, number: Size) -> List<Report> {
+  dropped = @count - @latest.size()
+  first = max(number - dropped, 0)
+  var page = List<Report>()
+  for at in first..min(first + page_size, @latest.size()) {
+    page.push(@latest.get(at) else panic("the index is in range"))
+  }
+
+  page
+}

@@ -1,0 +1,14 @@
+fn numbers_after(reports: Reports, number: Size) -> List<Int> {
+  reports.page_after(number).map(report => report.number)
+}
+
+test "only the latest reports are kept, and they're read a page at a time" {
+  var reports = Reports()
+  for time in 0..250 { reports.add(time, [:failed("ann")], limit: 200) }
+
+  expect numbers_after(reports, 0) == List.filled_by(100, at => 51 + at)
+  expect numbers_after(reports, 150) == List.filled_by(100, at => 151 + at)
+  expect numbers_after(reports, 248) == [249, 250]
+  expect numbers_after(reports, 250).is_empty()
+  expect numbers_after(reports, 999).is_empty()
+}
