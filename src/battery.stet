@@ -5,6 +5,7 @@ pub const degree = 1_000  // Temperatures are in thousandths of a degree Celsius
 const ambient = 25 * degree
 const hot = 45 * degree
 const warmest_ride = 60 * degree
+const overheated = 70 * degree
 const charging_temperature = 35 * degree
 const drift_per_second = 10  // How fast a pack cools or warms at rest, which is 0.6 °C a minute.
 
@@ -17,14 +18,23 @@ const reserve_percent = 20  // A replacement has this much more charge than the 
 
 pub type BatteryId = Int where it >= 1
 pub type Km = Int where 1 <= it <= 1_000
+pub type Percent = Int where 0 <= it <= 100
+pub type Health = Int where 1 <= it <= 100
+pub type Celsius = Int where 0 <= it <= 100
 type Joules = Int where 0 <= it <= new_capacity
 type Temperature = Int where 0 <= it <= 100 * degree
+
+pub type Damage = swollen | cracked | wet | overheated
+
+// A condition that a test puts a battery in.
+pub type Condition = charge(Percent) | health(Health) | temperature(Celsius) | damage(Damage)
 
 pub type Battery {
   pub readonly id: BatteryId,
   pub readonly capacity: Joules = new_capacity,  // What it holds when full. Wear lowers this.
   pub readonly charge: Joules = new_capacity,
   pub readonly temperature: Temperature = ambient,
+  pub readonly damage: Damage? = none,
 } where capacity > 0 and charge <= capacity
   claim every method { @id == old @id }
 
@@ -36,11 +46,12 @@ pub fn Battery.health_percent(self) -> Int { @capacity * 100 / new_capacity }
 pub fn Battery.range_km(self) -> Int { @charge / joules_per_km }
 pub fn Battery.celsius(self) -> Int { @temperature / degree }
 
+pub fn Battery.is_healthy(self) -> Bool { @damage is none }
 pub fn Battery.is_hot(self) -> Bool { @temperature >= hot }
 
 // Whether it may be offered for a trip of this length.
 pub fn Battery.is_fit_for(self, km: Km) -> Bool {
-  not @is_hot() and @charge * 100 >= km * joules_per_km * (100 + reserve_percent)
+  @is_healthy() and not @is_hot() and @charge * 100 >= km * joules_per_km * (100 + reserve_percent)
 }
 
 // Drains, wears and warms the pack. The more worn it is, the faster it warms.
@@ -59,7 +70,9 @@ pub fn Battery.ride(edit self, km: Km) {
 // Lets time pass while the pack isn't used or charged.
 pub fn Battery.rest(edit self, seconds: Size) { @drift_toward(ambient, seconds) }
 
-pub fn Battery.accepts_charge(self) -> Bool { not @is_hot() and @charge < @capacity }
+pub fn Battery.accepts_charge(self) -> Bool {
+  @is_healthy() and not @is_hot() and @charge < @capacity
+}
 
 pub fn Battery.charge_for_a_second(edit self) {
   @charge = min(@charge + charger_watts, @capacity)
@@ -72,5 +85,21 @@ fn Battery.drift_toward(edit self, target: Temperature, seconds: Size) {
     max(@temperature - drift, target)
   } else {
     min(@temperature + drift, target)
+  }
+}
+
+pub fn Battery.set(edit self, condition: Condition) {
+  // Charges are rounded up, so that the percentage that's shown is the one that was asked for.
+  match condition {
+    :charge(percent) => @charge = (@capacity * percent).ceil_div(100)
+    :health(percent) => {
+      capacity = new_capacity / 100 * percent
+      self = Battery { ..self, capacity, charge: (@charge * capacity).ceil_div(@capacity) }
+    }
+    :temperature(celsius) => {
+      @temperature = celsius * degree
+      if @temperature >= overheated and @is_healthy() { @damage = :overheated }
+    }
+    :damage(damage) => @damage = damage
   }
 }

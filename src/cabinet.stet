@@ -1,5 +1,5 @@
 // The cabinet's controller, which decides what locker each rider is sent to next.
-import ./battery { Battery, Km }
+import ./battery { Battery, Condition, Km }
 import ./locker { Locker, Visit }
 import ./refusal { Refusal }
 import ./reports { Abandonment, How, Incident }
@@ -84,23 +84,32 @@ pub fn Cabinet.remove(edit self, name: Name, at: Size, deposited_at: Size) -> Ba
 pub fn Cabinet.close(edit self, name: Name, at: Size) -> List<Incident> {
   @check_exists(at)
   visit = @lockers[at].close(name)
+  var incidents = @quarantine_report(at)
   match visit.step {
-    :deposit(km) if @lockers[at].battery is not none => @offer_or_give_back(name, km)
-    :deposit(_) | :collect(_) | :take_back => [@abandoned(at, visit, :closed_early)]
-    :close => []
+    :deposit(km) if @lockers[at].battery is not none => incidents += @offer_or_give_back(name, km)
+    :deposit(_) | :collect(_) | :take_back => incidents.push(@abandoned(at, visit, :closed_early))
+    :close => {}
   }
+
+  incidents
 }
 
 // ## Recovering
 
 // Ends whatever the rider was doing, and lets them take back the battery that they handed in.
-pub fn Cabinet.cancel(edit self, name: Name) {
+pub fn Cabinet.cancel(edit self, name: Name) -> List<Incident> {
+  visited = @visited_by(name)
+  @give_back(name)
+  if visited is some(at) { @quarantine_report(at) } else { [] }
+}
+
+fn Cabinet.give_back(edit self, name: Name) {
   for edit each in @lockers { each.give_back(name) }
 }
 
 fn Cabinet.offer_or_give_back(edit self, name: Name, km: Km) -> List<Incident> {
   replacement = @replacement(km) else {
-    @cancel(name)
+    @give_back(name)
     return [:failed(name)]
   }
 
@@ -113,10 +122,36 @@ pub fn Cabinet.tick(edit self) -> List<Incident> {
   var incidents = List<Incident>()
   for at in 0..@lockers.size {
     visit = @lockers[at].tick() else continue
+    incidents += @quarantine_report(at)
     incidents.push(@abandoned(at, visit, if visit.is_open { :left_open } else { :never_opened }))
   }
 
   incidents
+}
+
+// A rider who was about to take this battery, and now can't, is sent to another.
+pub fn Cabinet.set_battery(edit self, at: Size, condition: Condition) -> List<Incident> {
+  was_quarantined = @lockers[at].is_quarantined()
+  ended = @lockers[at].set_battery(condition)
+  var incidents: List<Incident> = if was_quarantined { [] } else { @quarantine_report(at) }
+  if ended is some(visit) and visit.step is :collect(km) {
+    incidents += @offer_or_give_back(visit.rider, km)
+  }
+
+  incidents
+}
+
+// ## Reporting
+
+// Call this after a visit ends, since that may have locked a damaged battery in.
+fn Cabinet.quarantine_report(self, at: Size) -> List<Incident> {
+  if @lockers[at].is_quarantined()
+      and @lockers[at].battery is some(pack)
+      and pack.damage is some(damage) {
+    return [:quarantined(at, pack.id, damage)]
+  }
+
+  []
 }
 
 fn Cabinet.abandoned(self, at: Size, visit: Visit, how: How) -> Incident {

@@ -19,6 +19,10 @@ pub fn run(edit world: World, request: Request) -> Text {
       world.advance(seconds)
       "ok time={world.now}"
     }
+    :set(id, condition) => {
+      world.set_battery(id, condition)
+      replies.battery(world, id)
+    }
   }
 }
 

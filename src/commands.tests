@@ -58,6 +58,10 @@ test "a bad request is told why" {
     ("ride cem 1", "no_such_rider"),
     ("status cem", "no_such_rider"),
     ("advance 86401", "bad_arguments"),
+    ("set B1 charge 101", "bad_arguments"),
+    ("set B1 health 0", "bad_arguments"),
+    ("set B1 damage haunted", "bad_arguments"),
+    ("set B6 temp 20", "no_such_battery"),
     ("battery 1", "bad_arguments"),
     ("battery B6", "no_such_battery"),
   ] {
@@ -253,4 +257,62 @@ test "a battery is held for its rider for as long as they stay away" {
 
   world.play(["cancel ann"])
   expect world.at_locker("remove", "ann", 2).starts_with("ok step=none battery=B2 charge=100 ")
+}
+
+// ## Bad batteries
+
+test "a battery's condition can be set wherever it is" {
+  id = each("B1", "B4")
+  var world = world_after(["set {id} charge 50", "set {id} temp 69"])
+  expect world.send("set {id} health 70").ends_with(" charge=50 range=28 health=70 temp=69")
+  expect world.send("set {id} temp 70").ends_with(" temp=70 damage=overheated")
+  expect world.send("set {id} temp 20").ends_with(" temp=20 damage=overheated")
+}
+
+test "a worn battery warms faster on a ride" {
+  var world = world_after(["set B4 health 50"])
+  expect world.send("ride ann 20").ends_with(" temp=43")
+  expect world.send("ride bo 20").ends_with(" temp=33")
+}
+
+test "a damaged return is quarantined and never charged, and its rider still gets a replacement" {
+  var world = world_after(["ride ann 40", "set B4 damage swollen", "swap ann 5"])
+  expect world.at_locker("insert", "ann", 4)
+    == "ok step=collect locker=1 door=unlatched seconds=60 quarantined=4"
+  expect world.at_locker("remove", "ann", 1).starts_with("ok step=none battery=B1 ")
+
+  world.play(["advance 86400"])
+  expect world.locker_line(4)
+    .starts_with("locker=4 state=quarantined door=latched charger=off battery=B4 charge=50 ")
+}
+
+test "a damaged return is reported once and not given back, however its door comes to shut" {
+  var world = world_partway(3)
+  world.play(["set B4 damage wet", each("close ann 4", "cancel ann", "advance 60")])
+  expect world.send("cancel ann") == "ok step=none quarantined=4"
+  expect world.send("open ann 4") == "err latched"
+
+  world.play(["set B4 temp 30"])
+  expect world.send("reports").count(" kind=quarantined locker=4 battery=B4 damage=wet") == 1
+  expect world.send("swap ann 5").starts_with("ok step=collect locker=1 ")
+}
+
+test "a replacement that goes bad is withdrawn, even with its door open" {
+  var world = world_partway(each(4, 5))
+  condition = each("temp 45", "charge 7", "health 7", "damage cracked")
+  world.play(["set B1 {condition}"])
+  expect world.send("remove ann 1") == "err latched"
+  expect world.send("status ann").starts_with("ok step=collect locker=2 ")
+
+  world.play(["set B3 {condition}", "set B2 {condition}"])
+  expect world.send("reports").ends_with(" kind=failed rider=ann")
+  expect world.at_locker("remove", "ann", 4).starts_with("ok step=none battery=B4 ")
+}
+
+test "a rider may take their own battery back hot or flat, but not once it's damaged" {
+  var world = world_partway(4)
+  world.play(["cancel ann", "set B4 temp 69", "set B4 charge 0"])
+  expect world.send("open ann 4").starts_with("ok step=take_back ")
+  world.play(["set B4 temp 70"])
+  expect world.send("status ann") == "ok step=none quarantined=4"
 }

@@ -1,5 +1,5 @@
 // One locker: its door, its latch, its charger and the battery inside.
-import ./battery { Battery, Km }
+import ./battery { Battery, Condition, Km }
 import ./refusal { Refusal }
 import ./rider { Name }
 
@@ -42,6 +42,10 @@ pub fn Locker.can_offer(self, km: Km) -> Bool {
 
 fn Locker.is_available(self) -> Bool { @visit is none and @held_for is none }
 
+pub fn Locker.is_quarantined(self) -> Bool {
+  @visit is none and @battery is some(pack) and not pack.is_healthy()
+}
+
 // The charger only runs behind a latched door.
 pub fn Locker.is_charging(self) -> Bool {
   @visit is none and @battery is some(pack) and pack.accepts_charge()
@@ -74,10 +78,13 @@ pub fn Locker.offer(edit self, name: Name, km: Km) {
   @visit = Visit { rider: name, step: :collect(km) }
 }
 
-// Shuts the door if this rider is here, and unlatches it if their own battery is inside.
+// Shuts the door if this rider is here, and unlatches it if their own battery is inside and
+// healthy.
 pub fn Locker.give_back(edit self, name: Name) {
   if @is_visited_by(name) { @visit = none }
-  if @held_for == name { @visit = Visit { rider: name, step: :take_back } }
+  if @held_for == name and @battery is some(pack) and pack.is_healthy() {
+    @visit = Visit { rider: name, step: :take_back }
+  }
 }
 
 pub fn Locker.end_hold(edit self) { @held_for = none }
@@ -124,4 +131,19 @@ pub fn Locker.close(edit self, name: Name) -> Visit {
   visit = @open_visit_by(name)
   @visit = none
   visit
+}
+
+// ## What goes wrong
+
+// If the battery may no longer leave, the door shuts itself, and the visit is ended and returned.
+pub fn Locker.set_battery(edit self, condition: Condition) -> Visit? {
+  edit pack = @battery else panic("the locker has a battery")
+  pack.set(condition)
+  may_go_on = match (try @visit).step {
+    :collect(km) => pack.is_fit_for(km)
+    :take_back => pack.is_healthy()
+    :deposit(_) | :close => true
+  }
+
+  if may_go_on { none } else { @visit.take() }
 }

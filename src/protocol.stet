@@ -1,5 +1,5 @@
 // Parses a line into a request. README.md lists the commands.
-import ./battery { BatteryId, Km }
+import ./battery { BatteryId, Celsius, Condition, Damage, Health, Km, Percent }
 import ./refusal { Refusal }
 import ./rider { Name }
 import ./world { Seconds }
@@ -11,6 +11,7 @@ pub type Request =
   | battery(BatteryId)
   | reports(after: Size)
   | advance(Seconds)
+  | set(BatteryId, Condition)
 
 // Something that a rider does.
 pub type Action =
@@ -40,6 +41,7 @@ pub fn parse(line: [u8]) -> Request {
     ["reports"] => :reports(0)
     ["reports", after] => :reports(valid(Size.of(parse_number(after))))
     ["advance", seconds] => :advance(valid(Seconds.of(parse_number(seconds))))
+    ["set", id, field, value] => :set(parse_battery(id), parse_condition(field, value))
     [word, ..] if is_command(word) => fail Refusal.bad_arguments
     else => fail Refusal.unknown_command
   }
@@ -47,7 +49,7 @@ pub fn parse(line: [u8]) -> Request {
 
 fn is_command(word: Str) -> Bool {
   word is "join" | "ride" | "swap" | "open" | "insert" | "remove" | "close" | "cancel" | "status"
-    | "lockers" | "battery" | "reports" | "advance"
+    | "lockers" | "battery" | "reports" | "advance" | "set"
 }
 
 fn valid<T>(take argument: T?) -> T { argument else fail Refusal.bad_arguments }
@@ -62,3 +64,13 @@ fn parse_battery(word: Str) -> BatteryId {
 
 // Lockers are numbered from 1 in the protocol, and from 0 everywhere else.
 fn parse_locker(word: Str) -> Size { valid(Size.of(parse_number(word) - 1)) }
+
+fn parse_condition(field: Str, value: Str) -> Condition {
+  match field {
+    "charge" => :charge(valid(Percent.of(parse_number(value))))
+    "health" => :health(valid(Health.of(parse_number(value))))
+    "temp" => :temperature(valid(Celsius.of(parse_number(value))))
+    "damage" => :damage(valid(Damage.from_name(value)))
+    else => fail Refusal.bad_arguments
+  }
+}

@@ -9,6 +9,7 @@ import ./world { World }
 pub fn status(world: World, name: Name) -> Text {
   belongings: Text = match world.rider(name) {
     :carrying(_, _) => battery_fields(world.carried_by(name))
+    :deposited(at) if world.cabinet.lockers[at].is_quarantined() => "quarantined={at + 1}"
     :deposited(at) => "held={at + 1}"
   }
 
@@ -78,13 +79,16 @@ fn locker_fields(locker: Locker) -> Text {
 fn state_name(locker: Locker) -> Str {
   if locker.visit is some(visit) { return step_name(visit.step) }
   pack = locker.battery else return "empty"
+  if locker.is_quarantined() { return "quarantined" }
   if locker.held_for is not none { return "held" }
   if pack.is_hot() { "hot" } else { "stock" }
 }
 
 fn battery_fields(pack: Battery) -> Text {
-  "battery=B{pack.id} charge={pack.charge_percent()} range={pack.range_km()}"
-    + " health={pack.health_percent()} temp={pack.celsius()}"
+  var fields = "battery=B{pack.id} charge={pack.charge_percent()} range={pack.range_km()}"
+  fields.add(" health={pack.health_percent()} temp={pack.celsius()}")
+  if pack.damage is some(damage) { fields.add(" damage={damage.name}") }
+  fields
 }
 
 fn incident_fields(incident: Incident) -> Text {
@@ -96,5 +100,7 @@ fn incident_fields(incident: Incident) -> Text {
       fields
     }
     :failed(name) => "kind=failed rider={name}"
+    :quarantined(at, id, damage) =>
+      "kind=quarantined locker={at + 1} battery=B{id} damage={damage.name}"
   }
 }

@@ -1,5 +1,6 @@
 // What the cabinet reports to the fleet.
 import shared_state { Queue, Visitor }
+import ./battery { BatteryId, Damage }
 import ./locker { Step }
 import ./rider { Name }
 
@@ -9,6 +10,7 @@ const page_size = 100
 pub type Incident =
   | abandoned(Abandonment)
   | failed(rider: Name)  // The swap had begun, and the cabinet couldn't finish it.
+  | quarantined(locker: Size, battery: BatteryId, damage: Damage)
 
 pub data Abandonment {
   rider: Name,

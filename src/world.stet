@@ -1,7 +1,7 @@
 // All that's simulated, which every connection shares: the cabinet, the riders and where each
 // battery is. A change runs on a draft, so one that's refused leaves the world as it was.
 import shared_state { SharedState, Table, Visitor }
-import ./battery { Battery, BatteryId, Km }
+import ./battery { Battery, BatteryId, Condition, Km }
 import ./cabinet { Cabinet, LockerCount }
 import ./refusal { Refusal }
 import ./reports { Reports }
@@ -119,7 +119,7 @@ pub fn World.close(edit self, name: Name, at: Size) {
 
 pub fn World.cancel(edit self, name: Name) {
   @check_joined(name)
-  @cabinet.cancel(name)
+  @reports.add(@now, @cabinet.cancel(name))
 }
 
 // ## Time
@@ -129,5 +129,18 @@ pub fn World.advance(edit self, seconds: Seconds) {
   for _ in 0..seconds {
     @now += 1
     @reports.add(@now, @cabinet.tick())
+  }
+}
+
+// ## What a test can do
+
+pub fn World.set_battery(edit self, id: BatteryId, condition: Condition) {
+  match @place_of(id) {
+    :locker(at) => @reports.add(@now, @cabinet.set_battery(at, condition))
+    :rider(name) => {
+      var pack = @carried_by(name)
+      pack.set(condition)
+      @riders.put(name, :carrying(pack, @now))
+    }
   }
 }
