@@ -103,3 +103,10 @@ pub fn Battery.set(edit self, condition: Condition) {
     :damage(damage) => @damage = damage
   }
 }
+
+// A damaged pack is rebuilt, and comes back cool.
+pub fn Battery.repair(edit self) {
+  if @is_healthy() { return }
+  @damage = none
+  @temperature = ambient
+}

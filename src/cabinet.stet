@@ -1,6 +1,6 @@
 // The cabinet's controller, which decides what locker each rider is sent to next.
 import ./battery { Battery, Condition, Km }
-import ./locker { Locker, Visit }
+import ./locker { Locker, Tampering, Visit }
 import ./refusal { Refusal }
 import ./reports { Abandonment, How, Incident }
 import ./rider { Name }
@@ -129,16 +129,31 @@ pub fn Cabinet.tick(edit self) -> List<Incident> {
   incidents
 }
 
-// A rider who was about to take this battery, and now can't, is sent to another.
 pub fn Cabinet.set_battery(edit self, at: Size, condition: Condition) -> List<Incident> {
   was_quarantined = @lockers[at].is_quarantined()
   ended = @lockers[at].set_battery(condition)
   var incidents: List<Incident> = if was_quarantined { [] } else { @quarantine_report(at) }
-  if ended is some(visit) and visit.step is :collect(km) {
-    incidents += @offer_or_give_back(visit.rider, km)
-  }
-
+  if ended is some(visit) { incidents += @reroute(visit) }
   incidents
+}
+
+pub fn Cabinet.tamper(edit self, at: Size, tampering: Tampering) -> List<Incident> {
+  @check_exists(at)
+  ended = @lockers[at].tamper(tampering) else return []
+  @reroute(ended)
+}
+
+// Sends a rider elsewhere, when a fault has ended their visit.
+fn Cabinet.reroute(edit self, visit: Visit) -> List<Incident> {
+  match visit.step {
+    :deposit(km) => {
+      vacancy = @vacancy() else return [:failed(visit.rider)]
+      @lockers[vacancy].await_deposit(visit.rider, km)
+      []
+    }
+    :collect(km) => @offer_or_give_back(visit.rider, km)
+    :take_back | :close => []
+  }
 }
 
 // ## Reporting

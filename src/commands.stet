@@ -23,6 +23,10 @@ pub fn run(edit world: World, request: Request) -> Text {
       world.set_battery(id, condition)
       replies.battery(world, id)
     }
+    :tamper(at, tampering) => {
+      world.tamper(at, tampering)
+      "ok {replies.locker_line(world, at)}"
+    }
   }
 }
 

@@ -62,6 +62,8 @@ test "a bad request is told why" {
     ("set B1 health 0", "bad_arguments"),
     ("set B1 damage haunted", "bad_arguments"),
     ("set B6 temp 20", "no_such_battery"),
+    ("jam", "bad_arguments"),
+    ("jam 6", "no_such_locker"),
     ("battery 1", "bad_arguments"),
     ("battery B6", "no_such_battery"),
   ] {
@@ -315,4 +317,49 @@ test "a rider may take their own battery back hot or flat, but not once it's dam
   expect world.send("open ann 4").starts_with("ok step=take_back ")
   world.play(["set B4 temp 70"])
   expect world.send("status ann") == "ok step=none quarantined=4"
+}
+
+// ## Broken lockers
+
+test "a rider is sent past a jammed empty locker, and keeps their battery if there's no other" {
+  var world = world_after(["swap ann 5"])
+  expect world.send("jam 4") == "ok locker=4 state=empty door=jammed charger=off"
+  expect world.send("status ann").starts_with("ok step=deposit locker=5 ")
+
+  world.play(["jam 5"])
+  expect world.send("status ann").starts_with("ok step=none battery=B4 ")
+  expect world.send("reports") == "ok count=1\nreport=1 time=0 kind=failed rider=ann"
+  expect world.send("swap ann 5") == "err no_empty_locker"
+
+  world.play(["repair 5"])
+  expect world.send("swap ann 5").starts_with("ok step=deposit locker=5 ")
+}
+
+test "a rider gets their battery back even when every latch has jammed" {
+  var world = world_partway(4)
+  world.play(["jam 4", "jam 1"])
+  expect world.send("status ann").starts_with("ok step=collect locker=2 ")
+  world.play(["jam 2", "jam 3", "jam 4"])
+  expect world.at_locker("remove", "ann", 4).starts_with("ok step=none battery=B4 ")
+}
+
+test "a jam doesn't stop a rider whose door is already open" {
+  var world = world_partway(5)
+  world.play(["jam 1", "remove ann 1", "close ann 1"])
+  expect world.locker_line(1) == "locker=1 state=empty door=jammed charger=off"
+}
+
+test "a broken charger charges nothing until it's repaired" {
+  var world = world_after(["set B1 charge 0", "break_charger 1", "advance 3600"])
+  expect world.locker_line(1).contains(" charger=broken battery=B1 charge=0 ")
+  world.play(["repair 1", "advance 3600"])
+  expect world.locker_line(1).contains(" charger=on battery=B1 charge=50 ")
+}
+
+test "a repair ends a quarantine, and a rider who's still waiting can have their battery" {
+  var world = world_partway(4)
+  world.play(["set B4 temp 90", "cancel ann"])
+  expect world.send("repair 4")
+    .ends_with(" rider=ann battery=B4 charge=100 range=80 health=100 temp=25")
+  expect world.send("cancel ann").starts_with("ok step=take_back locker=4 ")
 }

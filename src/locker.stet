@@ -22,10 +22,15 @@ pub data Visit {
 
 type SecondsLeft = Int where 1 <= it <= seconds_per_visit
 
+// What a test can do to a locker.
+pub type Tampering = jam | break_charger | repair
+
 pub type Locker {
   pub readonly battery: Battery?,
   pub readonly held_for: Name? = none,  // Who returned the battery, until they have another.
   pub readonly visit: Visit? = none,    // With no visit, the door is closed and latched.
+  pub readonly is_jammed: Bool = false,
+  pub readonly is_charger_broken: Bool = false,
 }
 
 pub fn Locker.new(battery: Battery?) -> Locker { Locker { battery } }
@@ -40,7 +45,7 @@ pub fn Locker.can_offer(self, km: Km) -> Bool {
   @is_available() and @battery is some(pack) and pack.is_fit_for(km)
 }
 
-fn Locker.is_available(self) -> Bool { @visit is none and @held_for is none }
+fn Locker.is_available(self) -> Bool { @visit is none and @held_for is none and not @is_jammed }
 
 pub fn Locker.is_quarantined(self) -> Bool {
   @visit is none and @battery is some(pack) and not pack.is_healthy()
@@ -48,7 +53,7 @@ pub fn Locker.is_quarantined(self) -> Bool {
 
 // The charger only runs behind a latched door.
 pub fn Locker.is_charging(self) -> Bool {
-  @visit is none and @battery is some(pack) and pack.accepts_charge()
+  @visit is none and not @is_charger_broken and @battery is some(pack) and pack.accepts_charge()
 }
 
 // ## What the controller does
@@ -79,7 +84,7 @@ pub fn Locker.offer(edit self, name: Name, km: Km) {
 }
 
 // Shuts the door if this rider is here, and unlatches it if their own battery is inside and
-// healthy.
+// healthy. That uses the backup release, which works even if the latch is jammed.
 pub fn Locker.give_back(edit self, name: Name) {
   if @is_visited_by(name) { @visit = none }
   if @held_for == name and @battery is some(pack) and pack.is_healthy() {
@@ -146,4 +151,24 @@ pub fn Locker.set_battery(edit self, condition: Condition) -> Visit? {
   }
 
   if may_go_on { none } else { @visit.take() }
+}
+
+// Returns the visit that a jam has ended, if any.
+pub fn Locker.tamper(edit self, tampering: Tampering) -> Visit? {
+  match tampering {
+    :jam => {
+      @is_jammed = true
+      if @visit is some(visit) and not visit.is_open and visit.step is not :take_back {
+        return @visit.take()
+      }
+    }
+    :break_charger => @is_charger_broken = true
+    :repair => {
+      @is_jammed = false
+      @is_charger_broken = false
+      if edit @battery is some(pack) { pack.repair() }
+    }
+  }
+
+  none
 }

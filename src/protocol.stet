@@ -1,5 +1,6 @@
 // Parses a line into a request. README.md lists the commands.
 import ./battery { BatteryId, Celsius, Condition, Damage, Health, Km, Percent }
+import ./locker { Tampering }
 import ./refusal { Refusal }
 import ./rider { Name }
 import ./world { Seconds }
@@ -12,6 +13,7 @@ pub type Request =
   | reports(after: Size)
   | advance(Seconds)
   | set(BatteryId, Condition)
+  | tamper(locker: Size, Tampering)
 
 // Something that a rider does.
 pub type Action =
@@ -42,6 +44,8 @@ pub fn parse(line: [u8]) -> Request {
     ["reports", after] => :reports(valid(Size.of(parse_number(after))))
     ["advance", seconds] => :advance(valid(Seconds.of(parse_number(seconds))))
     ["set", id, field, value] => :set(parse_battery(id), parse_condition(field, value))
+    [word, number] if Tampering.from_name(word) is some(tampering) =>
+      :tamper(parse_locker(number), tampering)
     [word, ..] if is_command(word) => fail Refusal.bad_arguments
     else => fail Refusal.unknown_command
   }
@@ -49,7 +53,7 @@ pub fn parse(line: [u8]) -> Request {
 
 fn is_command(word: Str) -> Bool {
   word is "join" | "ride" | "swap" | "open" | "insert" | "remove" | "close" | "cancel" | "status"
-    | "lockers" | "battery" | "reports" | "advance" | "set"
+    | "lockers" | "battery" | "reports" | "advance" | "set" | "jam" | "break_charger" | "repair"
 }
 
 fn valid<T>(take argument: T?) -> T { argument else fail Refusal.bad_arguments }

@@ -26,8 +26,11 @@ pub fn battery(world: World, id: BatteryId) -> Text {
 }
 
 pub fn lockers(world: World) -> Text {
-  all = world.cabinet.lockers
-  listing(List.filled_by(all.size, at => "locker={at + 1} {locker_fields(all[at])}"))
+  listing(List.filled_by(world.cabinet.lockers.size, at => locker_line(world, at)))
+}
+
+pub fn locker_line(world: World, at: Size) -> Text {
+  "locker={at + 1} {locker_fields(world.cabinet.lockers[at])}"
 }
 
 pub fn reports(world: World, after: Size) -> Text {
@@ -61,11 +64,12 @@ fn step_name(step: Step) -> Str {
 }
 
 fn door_name(locker: Locker) -> Str {
-  visit = locker.visit else return "latched"
+  visit = locker.visit else return if locker.is_jammed { "jammed" } else { "latched" }
   if visit.is_open { "open" } else { "unlatched" }
 }
 
 fn charger_name(locker: Locker) -> Str {
+  if locker.is_charger_broken { return "broken" }
   if locker.is_charging() { "on" } else { "off" }
 }
 

@@ -3,6 +3,7 @@
 import shared_state { SharedState, Table, Visitor }
 import ./battery { Battery, BatteryId, Condition, Km }
 import ./cabinet { Cabinet, LockerCount }
+import ./locker { Tampering }
 import ./refusal { Refusal }
 import ./reports { Reports }
 import ./rider { Name, Rider }
@@ -143,4 +144,8 @@ pub fn World.set_battery(edit self, id: BatteryId, condition: Condition) {
       @riders.put(name, :carrying(pack, @now))
     }
   }
+}
+
+pub fn World.tamper(edit self, at: Size, tampering: Tampering) {
+  @reports.add(@now, @cabinet.tamper(at, tampering))
 }
