@@ -1,3 +1,5 @@
+import sim
+
 // Handles a request as talk.stet does. A refused request's draft is discarded.
 fn World.send(edit self, line: Str) -> Text {
   var draft = copy self
@@ -362,4 +364,136 @@ test "a repair ends a quarantine, and a rider who's still waiting can have their
   expect world.send("repair 4")
     .ends_with(" rider=ann battery=B4 charge=100 range=80 health=100 temp=25")
   expect world.send("cancel ann").starts_with("ok step=take_back locker=4 ")
+}
+
+// ## Everything at once
+// Three riders and a saboteur act at random, and the rules in NOTES.md are checked after each
+// request. The checks read only the replies, as the fleet's app would.
+
+const names: List<Text> = ["ann", "bo", "cem"]
+const locker_count = 5
+const battery_count = 6  // Three start in lockers, and each rider brings one.
+
+fn field(line: Str, key: Str) -> Text {
+  for word in line.words() {
+    if word.strip_prefix("{key}=") is some(value) { return copy value }
+  }
+
+  ""
+}
+
+fn number(line: Str, key: Str) -> Int { field(line, key).to_int() else panic("no {key} in {line}") }
+
+fn World.locker_lines(edit self) -> List<Text> {
+  @send("lockers").lines()[1..].map(line => copy line)
+}
+
+// What a rider who follows the cabinet's directions would do next.
+fn next_move(name: Str, status: Str) -> Text {
+  step = field(status, "step")
+  if step == "none" { return "swap {name} {1 + Sim.below(70)}" }
+
+  has_battery = field(status, "battery") != ""
+  verb = if field(status, "door") != "open" {
+    "open"
+  } else if step == "deposit" {
+    if has_battery { "insert" } else { "close" }
+  } else {
+    if has_battery { "close" } else { "remove" }
+  }
+
+  "{verb} {name} {field(status, "locker")}"
+}
+
+fn World.random_request(edit self) -> Text {
+  name = names[Sim.below(names.size)]
+  (at, id) = (1 + Sim.below(locker_count), 1 + Sim.below(battery_count))
+  match Sim.below(32) {
+    0..=3 => "{sim.one_of(["open", "insert", "remove", "close"])} {name} {at}"
+    4 => "cancel {name}"
+    5 => "ride {name} {1 + Sim.below(60)}"
+    6 => "advance {sim.one_of([1, 30, 59, 1_000])}"
+    7 => "set B{id} {sim.one_of(["charge", "health", "temp"])} {Sim.below(101)}"
+    8 => "set B{id} {sim.one_of(["damage wet", "temp 44", "temp 45", "charge 100"])}"
+    9 => "{sim.one_of(["jam", "break_charger"])} {at}"
+    10 | 11 => "repair {at}"
+    else => next_move(name, @send("status {name}"))
+  }
+}
+
+fn check_offers(lockers: [Text], trips: Map<Text, Int>) {
+  for line in lockers {
+    if field(line, "state") != "collect" { continue }
+    expect field(line, "damage") == "" and number(line, "temp") < 45
+    expect number(line, "range") >= trips[field(line, "rider")] * 6 / 5
+  }
+}
+
+fn check_batteries(lockers: [Text], statuses: [Text]) {
+  seen = (lockers + statuses).map(line => field(line, "battery")).filter(id => id != "")
+  expect seen.sorted() == List.filled_by(battery_count, at => "B{at + 1}")
+}
+
+fn check_take_back(current: World, name: Str, last_carried: Str) {
+  var trial = copy current
+  if field(trial.send("battery {last_carried}"), "damage") != "" { return }
+  status = trial.send("cancel {name}")
+  if field(status, "battery") == "" {
+    _ = trial.at_locker("remove", name, number(status, "locker"))
+  }
+
+  expect field(trial.send("status {name}"), "battery") == last_carried
+}
+
+fn check_quarantine(request: Str, before: [Text], after: [Text]) {
+  for at, line in before {
+    if field(line, "state") != "quarantined" or request == "repair {at + 1}" { continue }
+    expect field(after[at], "state") == "quarantined"
+    expect field(after[at], "battery") == field(line, "battery")
+    expect request.starts_with("set ") or field(after[at], "charge") == field(line, "charge")
+  }
+}
+
+fn check_walking_away(current: World, statuses: [Text], last_report: Int) {
+  var trial = copy current
+  trial.play(["advance 60"])
+  expect trial.locker_lines().all(line => field(line, "door") is "latched" | "jammed")
+
+  reported = trial.send("reports {last_report}")
+  for at, status in statuses {
+    visits = if field(status, "step") == "none" { 0 } else { 1 }
+    expect reported.count("kind=abandoned rider={names[at]} ") == visits
+  }
+}
+
+test "the rules hold, whatever riders do and whatever breaks" {
+  simulate(() => {
+    var current = World(locker_count, 3)
+    var trips = Map<Text, Int>(), last_carried = Map<Text, Text>(), last_report = 0
+    for name in names {
+      last_carried[name] = field(current.send("join {name}"), "battery")
+    }
+
+    for _ in 0..200 {
+      request = current.random_request()
+      before = current.locker_lines()
+      if current.send(request).starts_with("ok") and request.words().list() is ["swap", name, km] {
+        trips[name] = km.to_int() else panic("the distance is a number")
+      }
+
+      lockers = current.locker_lines()
+      statuses = names.map(name => current.send("status {name}"))
+      for at, name in names {
+        carried = field(statuses[at], "battery")
+        if carried != "" { last_carried[name] = carried }
+        check_take_back(current, name, last_carried[name])
+      }
+
+      check_offers(lockers, trips)
+      check_batteries(lockers, statuses)
+      check_quarantine(request, before, lockers)
+      last_report += number(current.send("reports {last_report}"), "count")
+      check_walking_away(current, statuses, last_report)
+    }
+  })
 }
