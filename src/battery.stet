@@ -51,11 +51,17 @@ pub fn Battery.is_hot(self) -> Bool { @temperature >= hot }
 
 // Whether it may be offered for a trip of this length.
 pub fn Battery.is_fit_for(self, km: Km) -> Bool {
+  // It's undamaged and under 45 °C, and has 30 Wh for each km.
+  claim result == (@damage is none and @temperature < 45_000 and @charge >= km * 30 * 3_600)
+
   @is_healthy() and not @is_hot() and @charge * 100 >= km * joules_per_km * (100 + reserve_percent)
 }
 
 // Drains, wears and warms the pack. The more worn it is, the faster it warms.
 pub fn Battery.ride(edit self, km: Km) {
+  // A replacement never strands its rider on the trip that it was chosen for.
+  claim if (old self).is_fit_for(km) { succeeds and @charge > 0 and @damage is none }
+
   if km > @range_km() { fail Refusal.out_of_range }
 
   warming_per_km = 400 + 10 * (100 - @health_percent())

@@ -32,6 +32,25 @@ pub type Locker {
   pub readonly is_jammed: Bool = false,
   pub readonly is_charger_broken: Bool = false,
 }
+  claim if @held_for is not none { @battery is not none }
+  claim if @visit is some(visit) { is_safe(visit, @battery, @held_for) }
+  // **Quarantine.** A damaged battery stays latched in, and gains no charge.
+  claim every method except [set_battery, tamper] {
+    if (old self).is_quarantined() {
+      @is_quarantined() and @battery?.charge == (old @battery)?.charge
+    }
+  }
+
+// What may be behind a door for as long as it's unlatched.
+spec fn is_safe(visit: Visit, inside: Battery?, held_for: Name?) -> Bool {
+  match visit.step {
+    // **Offers.** A replacement is fit for the trip, and isn't held for anyone.
+    :collect(km) => inside is some(pack) and pack.is_fit_for(km) and held_for is none
+    :take_back => inside is some(pack) and pack.is_healthy() and held_for == visit.rider
+    :deposit(_) => inside is none or (visit.is_open and held_for == visit.rider)
+    :close => inside is none and visit.is_open
+  }
+}
 
 pub fn Locker.new(battery: Battery?) -> Locker { Locker { battery } }
 
@@ -92,7 +111,11 @@ pub fn Locker.give_back(edit self, name: Name) {
   }
 }
 
-pub fn Locker.end_hold(edit self) { @held_for = none }
+pub fn Locker.end_hold(edit self) {
+  require @battery is none or @visit is none
+
+  @held_for = none
+}
 
 // ## What a rider does
 
@@ -142,6 +165,8 @@ pub fn Locker.close(edit self, name: Name) -> Visit {
 
 // If the battery may no longer leave, the door shuts itself, and the visit is ended and returned.
 pub fn Locker.set_battery(edit self, condition: Condition) -> Visit? {
+  claim if (old self).is_quarantined() { @is_quarantined() }
+
   edit pack = @battery else panic("the locker has a battery")
   pack.set(condition)
   may_go_on = match (try @visit).step {
@@ -155,6 +180,10 @@ pub fn Locker.set_battery(edit self, condition: Condition) -> Visit? {
 
 // Returns the visit that a jam has ended, if any.
 pub fn Locker.tamper(edit self, tampering: Tampering) -> Visit? {
+  claim if (old self).is_quarantined() and tampering is not :repair {
+    @is_quarantined() and @battery == old @battery
+  }
+
   match tampering {
     :jam => {
       @is_jammed = true
