@@ -1,6 +1,6 @@
 // The cabinet's controller, which decides what locker each rider is sent to next.
 import ./battery { Battery, Condition, Km }
-import ./locker { Locker, Tampering, Visit }
+import ./locker { Locker, Tampering, Visit, has_same_custody }
 import ./refusal { Refusal }
 import ./reports { Abandonment, How, Incident }
 import ./rider { Name }
@@ -8,6 +8,11 @@ import ./rider { Name }
 pub type LockerCount = Int where 2 <= it <= 100
 
 pub type Cabinet { pub readonly lockers: List<Locker> }
+  claim every method { @lockers.size == (old @lockers).size }
+  // Only a rider's hands move a battery, or end its hold.
+  claim every method except [insert, remove] {
+    every at in 0..@lockers.size { has_same_custody((old @lockers)[at], @lockers[at]) }
+  }
 
 // The first lockers hold full batteries, which are numbered from 1.
 pub fn Cabinet.new(lockers: LockerCount, batteries: Size) -> Cabinet {

@@ -34,12 +34,18 @@ pub type Locker {
 }
   claim if @held_for is not none { @battery is not none }
   claim if @visit is some(visit) { is_safe(visit, @battery, @held_for) }
+  claim every method except [insert, remove, end_hold] { has_same_custody(old self, self) }
   // **Quarantine.** A damaged battery stays latched in, and gains no charge.
   claim every method except [set_battery, tamper] {
     if (old self).is_quarantined() {
       @is_quarantined() and @battery?.charge == (old @battery)?.charge
     }
   }
+
+// Both have the same battery, held for the same rider.
+pub spec fn has_same_custody(a: Locker, b: Locker) -> Bool {
+  a.battery?.id == b.battery?.id and a.held_for == b.held_for
+}
 
 // What may be behind a door for as long as it's unlatched.
 spec fn is_safe(visit: Visit, inside: Battery?, held_for: Name?) -> Bool {

@@ -23,12 +23,58 @@ pub type World {
   places: Table<Int, Place> = Table(),  // By the battery's id.
   battery_count: Size,
 }
+  // **Custody.** Every battery that was ever made has one place, is in that place, and is nowhere
+  // else.
+  claim every id: Int { @places.has(id) == (1 <= id <= @battery_count) }
+  claim every id: Int {
+    if @places.get(id) is some(:locker(at)) {
+      at < @cabinet.lockers.size and @cabinet.lockers[at].battery?.id == id
+    }
+  }
+  claim every id: Int {
+    if @places.get(id) is some(:rider(name)) {
+      @riders.get(name) is some(:carrying(pack, _)) and pack.id == id
+    }
+  }
+  claim every at in 0..@cabinet.lockers.size {
+    if @cabinet.lockers[at].battery is some(pack) {
+      @places.get(pack.id) is some(:locker(place)) and place == at
+    }
+  }
+  claim every name: Name {
+    if @riders.get(name) is some(:carrying(pack, _)) {
+      @places.get(pack.id) is some(:rider(place)) and place == name
+    }
+  }
+  // **Holds.** A rider with empty hands has a battery held for them, and nobody else has.
+  claim every name: Name {
+    if @riders.get(name) is some(:deposited(at)) {
+      at < @cabinet.lockers.size and @cabinet.lockers[at].held_for == name
+    }
+  }
+  claim every at in 0..@cabinet.lockers.size {
+    if @cabinet.lockers[at].held_for is some(name) {
+      @riders.get(name) is some(:deposited(place)) and place == at
+    }
+  }
+  claim every method { @battery_count >= old @battery_count }
 
 pub fn World.new(lockers: LockerCount, batteries: Size) -> World {
   require batteries <= lockers
 
   var places = Table<Int, Place>()
-  for at in 0..batteries { places.put(at + 1, :locker(at)) }
+  for at in 0..batteries {
+    invariant every id: Int {
+      if 1 <= id <= at {
+        places.get(id) is some(:locker(place)) and place == id - 1
+      } else {
+        not places.has(id)
+      }
+    }
+
+    places.put(at + 1, :locker(at))
+  }
+
   World { cabinet: Cabinet(lockers, batteries), places, battery_count: batteries }
 }
 
