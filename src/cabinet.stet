@@ -109,6 +109,12 @@ pub fn Cabinet.cancel(edit self, name: Name) -> List<Incident> {
 }
 
 fn Cabinet.give_back(edit self, name: Name) {
+  claim every each in @lockers {
+    if each.held_for == name and each.battery is some(pack) and pack.is_healthy() {
+      each.visit == Visit { rider: name, step: :take_back }
+    }
+  }
+
   for edit each in @lockers { each.give_back(name) }
 }
 

@@ -3,7 +3,7 @@
 import shared_state { SharedState, Table, Visitor }
 import ./battery { Battery, BatteryId, Condition, Km }
 import ./cabinet { Cabinet, LockerCount }
-import ./locker { Tampering }
+import ./locker { Tampering, has_same_custody }
 import ./refusal { Refusal }
 import ./reports { Reports }
 import ./rider { Name, Rider }
@@ -58,6 +58,11 @@ pub type World {
     }
   }
   claim every method { @battery_count >= old @battery_count }
+  claim every method except [remove] {
+    every at, before in old @cabinet.lockers {
+      if before.held_for is not none { has_same_custody(before, @cabinet.lockers[at]) }
+    }
+  }
 
 pub fn World.new(lockers: LockerCount, batteries: Size) -> World {
   require batteries <= lockers
@@ -153,6 +158,16 @@ pub fn World.insert(edit self, name: Name, at: Size) {
 }
 
 pub fn World.remove(edit self, name: Name, at: Size) {
+  // A rider can't take a battery that's held for someone else, or end that hold.
+  claim every other, before in old @cabinet.lockers {
+    if before.held_for is some(owner) and owner != name {
+      has_same_custody(before, @cabinet.lockers[other])
+    }
+  }
+
+  // A hold ends only when its rider has a battery again.
+  claim if fails { identical(self, old self) } else { @riders.get(name) is some(:carrying(_, _)) }
+
   :deposited(deposited_at) = @rider(name) else fail Refusal.hands_full
   pack = @cabinet.remove(name, at, deposited_at)
   @riders.put(name, :carrying(pack, @now))
@@ -167,6 +182,22 @@ pub fn World.close(edit self, name: Name, at: Size) {
 pub fn World.cancel(edit self, name: Name) {
   @check_joined(name)
   @reports.add(@now, @cabinet.cancel(name))
+}
+
+// **Taking back.** Whatever state the cabinet is in, these three steps give a rider the healthy
+// battery that's held for them. Nothing calls this, since it's here to be proved.
+pub fn can_take_back(take world: World, name: Name, at: Size) -> Bool {
+  require at < world.cabinet.lockers.size
+  require world.cabinet.lockers[at].held_for == name
+  require world.cabinet.lockers[at].battery is some(pack) and pack.damage is none
+  claim succeeds and result
+  claim never panics
+
+  returned = world.cabinet.lockers[at].battery?.id
+  world.cancel(name)
+  world.open(name, at)
+  world.remove(name, at)
+  world.rider(name) is :carrying(in_hand, _) and in_hand.id == returned
 }
 
 // ## Time
