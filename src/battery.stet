@@ -61,6 +61,7 @@ pub fn Battery.is_fit_for(self, km: Km) -> Bool {
 pub fn Battery.ride(edit self, km: Km) {
   // A replacement never strands its rider on the trip that it was chosen for.
   claim if (old self).is_fit_for(km) { succeeds and @charge > 0 and @damage is none }
+  claim if succeeds { @charge == old @charge - km * 25 * 3_600 }
 
   if km > @range_km() { fail Refusal.out_of_range }
 

@@ -38,8 +38,23 @@ fn Cabinet.vacancy(self) -> Size? { @lockers.find_where(each => each.is_vacant()
 
 // Picks the least charged battery that's fit for the trip, which saves the rest for longer ones.
 fn Cabinet.replacement(self, km: Km) -> Size? {
+  claim (result is none) == @lockers.all(each => not each.can_offer(km))
+  claim if result is some(chosen) {
+    chosen < @lockers.size and @lockers[chosen].can_offer(km) and every other in @lockers {
+      if other.can_offer(km)
+          and other.battery is some(pack)
+          and @lockers[chosen].battery is some(picked) {
+        picked.charge <= pack.charge
+      }
+    }
+  }
+
   var best: Size? = none, least_charge = 0
   for at, each in @lockers {
+    invariant if best is some(chosen) {
+      chosen < at and @lockers[chosen].battery?.charge == least_charge
+    }
+
     if each.can_offer(km)
         and each.battery is some(pack)
         and (best is none or pack.charge < least_charge) {
@@ -130,6 +145,12 @@ fn Cabinet.offer_or_give_back(edit self, name: Name, km: Km) -> List<Incident> {
 
 // Lets one second pass, and reports the visits whose time is up.
 pub fn Cabinet.tick(edit self) -> List<Incident> {
+  claim every at, each in @lockers {
+    if each.visit is some(visit) {
+      (old @lockers)[at].visit?.seconds_left == visit.seconds_left + 1
+    }
+  }
+
   var incidents = List<Incident>()
   for at in 0..@lockers.size {
     visit = @lockers[at].tick() else continue

@@ -204,7 +204,16 @@ pub fn can_take_back(take world: World, name: Name, at: Size) -> Bool {
 
 // This goes a second at a time, so one long wait has the same outcome as many short ones.
 pub fn World.advance(edit self, seconds: Seconds) {
-  for _ in 0..seconds {
+  // **Walking away.** If nobody does anything for a minute, every door is shut and latched.
+  claim if seconds >= 60 {
+    every each in @cabinet.lockers { each.visit is none }
+  }
+
+  for elapsed in 0..seconds {
+    invariant every each in @cabinet.lockers {
+      if each.visit is some(visit) { visit.seconds_left <= 60 - elapsed }
+    }
+
     @now += 1
     @reports.add(@now, @cabinet.tick())
   }
