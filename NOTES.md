@@ -11,3 +11,24 @@
 3. If my swap can't be completed, I can always take back the healthy battery that I returned, however late I come, and nobody else gets it meanwhile.
 4. A damaged battery that the cabinet has locked in isn't charged, and doesn't come out until it's repaired.
 5. A swap that I walk away from frees its locker within a minute, and is reported.
+
+## Other rules
+**Swaps**
+- A swap is refused at the start if no battery fits the trip or no locker is empty. The replacement is only chosen when the return's door closes, so a rider can still lose it to another, and then gets their own back.
+- A replacement needs 20% more charge than the trip, so the longest trip that can be planned is 66 km. The least charged one that fits is chosen, and the lowest locker wins a tie.
+- A returned battery is held for its rider, and charged, until they remove a battery. It never expires, so riders who stay away can fill the cabinet until a caller brings them back.
+- A return is checked when its door shuts. Until then the rider can pull it out again, even if it's damaged.
+- A rider whose return is quarantined still gets a replacement. If there's none, they have no battery until a later `swap`, or a `repair` and a `cancel`.
+- A rider has 60 seconds at each locker, from when it's unlatched. Doors shut themselves when that runs out, at a `cancel`, and when the battery inside may no longer leave.
+- Closing a door latches it. If the rider hasn't done the step, the swap is reported as abandoned. A `cancel` isn't reported.
+- A swap is reported as failed when it has begun and there's then no replacement or empty locker to send the rider to.
+- A jam doesn't affect a door that's already open, and a backup release opens a jammed locker only to give a rider their own battery.
+
+**Batteries**
+- A new one holds 2 kWh, and a ride uses 25 Wh a km. Every 1,000 km wears away 1% of that capacity. Wear shortens the range, and is never counted as damage or repaired.
+- A ride warms it by 0.4 °C a km, and 0.01 °C more for each 1% of wear, up to 60 °C. A ride takes no time, and a damaged battery can still be ridden.
+- It moves 0.6 °C a minute toward 25 °C, or toward 35 °C while it charges. It's hot from 45 °C, and damaged from 70 °C.
+- A charger gives 1 kW, only behind a latched door, and never to a hot or damaged battery.
+
+**Sizes**
+- There's room for 100,000 riders, who never leave. The latest 100,000 reports are kept.
