@@ -4,8 +4,11 @@ import ./replies
 import ./rider { Name }
 import ./world { World }
 
-// Returns the reply. If it fails, discard the world.
+// Returns the reply.
 pub fn run(edit world: World, request: Request) -> Text {
+  // **Refusals.** A request that's refused changes nothing.
+  claim if fails { identical(world, old world) }
+
   match request {
     :act(name, action) => {
       act(edit world, name, action)

@@ -65,7 +65,10 @@ test "a bad request is told why" {
     ("set B1 damage haunted", "bad_arguments"),
     ("set B6 temp 20", "no_such_battery"),
     ("jam", "bad_arguments"),
+    ("set B1 color 5", "bad_arguments"),
     ("jam 6", "no_such_locker"),
+    ("swap cem 5", "no_such_rider"),
+    ("cancel cem", "no_such_rider"),
     ("battery 1", "bad_arguments"),
     ("battery B6", "no_such_battery"),
   ] {

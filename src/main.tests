@@ -78,6 +78,18 @@ test "bad arguments keep the connection, and a line that isn't a command closes 
   })
 }
 
+test "a refused request leaves the lockers, the riders and the reports as they were" {
+  with_server(["--manual-clock"], () => {
+    _ = send("app", "join ann\njoin bo\nswap ann 5\nopen ann 7\ninsert ann 7\nadvance 10")
+    look = "lockers\nstatus ann\nstatus bo\nreports"
+    before = send("app", look)
+    for request in ["join ann", "swap ann 9", "ride bo 81", "insert bo 7", "close bo 7", "jam 9"] {
+      expect send("app", request).starts_with("err ")
+      expect send("app", look) == before
+    }
+  })
+}
+
 test "a line that's too long closes the connection" {
   with_server([], () => {
     reply = write_bytes("app", "lockers{" ".repeat(250)}\n", 1s)
