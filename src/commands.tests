@@ -1,11 +1,8 @@
 import sim
 
-// Handles a request as talk.stet does. A refused request's draft is discarded.
+// Handles a request as talk.stet does. It needs no draft, since a refusal changes nothing.
 fn World.send(edit self, line: Str) -> Text {
-  var draft = copy self
-  reply = run(edit draft, protocol.parse(line)) catch refusal { return "err {refusal.name}" }
-  self = draft
-  reply
+  run(edit self, protocol.parse(line)) catch refusal { "err {refusal.name}" }
 }
 
 fn World.play(edit self, lines: [Str]) {
@@ -377,12 +374,10 @@ const names: List<Text> = ["ann", "bo", "cem"]
 const locker_count = 5
 const battery_count = 6  // Three start in lockers, and each rider brings one.
 
+// The value of a field after the line's first word, or "" if there's none.
 fn field(line: Str, key: Str) -> Text {
-  for word in line.words() {
-    if word.strip_prefix("{key}=") is some(value) { return copy value }
-  }
-
-  ""
+  rest = line.cut_text(" {key}=").1 else return ""
+  copy rest.words().first() else ""
 }
 
 fn number(line: Str, key: Str) -> Int { field(line, key).to_int() else panic("no {key} in {line}") }
@@ -390,6 +385,8 @@ fn number(line: Str, key: Str) -> Int { field(line, key).to_int() else panic("no
 fn World.locker_lines(edit self) -> List<Text> {
   @send("lockers").lines()[1..].map(line => copy line)
 }
+
+fn World.statuses(edit self) -> List<Text> { names.map(name => @send("status {name}")) }
 
 // What a rider who follows the cabinet's directions would do next.
 fn next_move(name: Str, status: Str) -> Text {
@@ -408,8 +405,9 @@ fn next_move(name: Str, status: Str) -> Text {
   "{verb} {name} {field(status, "locker")}"
 }
 
-fn World.random_request(edit self) -> Text {
-  name = names[Sim.below(names.size)]
+fn random_request(statuses: [Text]) -> Text {
+  who = Sim.below(names.size)
+  name = names[who]
   (at, id) = (1 + Sim.below(locker_count), 1 + Sim.below(battery_count))
   match Sim.below(32) {
     0..=3 => "{sim.one_of(["open", "insert", "remove", "close"])} {name} {at}"
@@ -420,7 +418,7 @@ fn World.random_request(edit self) -> Text {
     8 => "set B{id} {sim.one_of(["damage wet", "temp 44", "temp 45", "charge 100"])}"
     9 => "{sim.one_of(["jam", "break_charger"])} {at}"
     10 | 11 => "repair {at}"
-    else => next_move(name, @send("status {name}"))
+    else => next_move(name, statuses[who])
   }
 }
 
@@ -477,15 +475,23 @@ test "the rules hold, whatever riders do and whatever breaks" {
       last_carried[name] = field(current.send("join {name}"), "battery")
     }
 
-    for _ in 0..200 {
-      request = current.random_request()
-      before = current.locker_lines()
-      if current.send(request).starts_with("ok") and request.words().list() is ["swap", name, km] {
+    var lockers = current.locker_lines(), statuses = current.statuses()
+    for turn in 0..200 {
+      request = random_request(statuses)
+      is_accepted = current.send(request).starts_with("ok")
+      if is_accepted and request.words().list() is ["swap", name, km] {
         trips[name] = km.to_int() else panic("the distance is a number")
       }
 
-      lockers = current.locker_lines()
-      statuses = names.map(name => current.send("status {name}"))
+      lockers_before = replace(edit lockers, current.locker_lines())
+      statuses_before = replace(edit statuses, current.statuses())
+      new_reports = number(current.send("reports {last_report}"), "count")
+      last_report += new_reports
+      if not is_accepted {
+        expect lockers == lockers_before and statuses == statuses_before and new_reports == 0
+        if turn > 0 { continue }  // This state has been checked already.
+      }
+
       for at, name in names {
         carried = field(statuses[at], "battery")
         if carried != "" { last_carried[name] = carried }
@@ -494,8 +500,7 @@ test "the rules hold, whatever riders do and whatever breaks" {
 
       check_offers(lockers, trips)
       check_batteries(lockers, statuses)
-      check_quarantine(request, before, lockers)
-      last_report += number(current.send("reports {last_report}"), "count")
+      check_quarantine(request, lockers_before, lockers)
       check_walking_away(current, statuses, last_report)
     }
   })
