@@ -1,6 +1,6 @@
 // The cabinet's controller, which decides what locker each rider is sent to next.
 import ./battery { Battery, Condition, Km }
-import ./locker { Locker, Tampering, Visit, has_same_custody }
+import ./locker { Locker, Tampering, Visit, given_back, has_same_custody }
 import ./refusal { Refusal }
 import ./reports { Abandonment, How, Incident }
 import ./rider { Name }
@@ -9,6 +9,17 @@ pub type LockerCount = Int where 2 <= it <= 100
 
 pub type Cabinet { pub readonly lockers: List<Locker> }
   claim every method { @lockers.size == (old @lockers).size }
+  // **One locker.** A rider is at one locker at most, and one at most holds a battery for them.
+  claim every a in 0..@lockers.size {
+    every b in 0..@lockers.size {
+      if @lockers[a].visit is some(visit) and @lockers[b].is_visited_by(visit.rider) { a == b }
+    }
+  }
+  claim every a in 0..@lockers.size {
+    every b in 0..@lockers.size {
+      if @lockers[a].held_for is some(name) and @lockers[b].held_for == name { a == b }
+    }
+  }
   // Only a rider's hands move a battery, or end its hold.
   claim every method except [insert, remove] {
     every at in 0..@lockers.size { has_same_custody((old @lockers)[at], @lockers[at]) }
@@ -89,6 +100,8 @@ pub fn Cabinet.open(edit self, name: Name, at: Size) {
 }
 
 pub fn Cabinet.insert(edit self, name: Name, at: Size, pack: Battery) {
+  proved require every each in @lockers { each.held_for != name }
+
   @check_exists(at)
   @lockers[at].insert(name, pack)
 }
@@ -130,10 +143,19 @@ fn Cabinet.give_back(edit self, name: Name) {
     }
   }
 
-  for edit each in @lockers { each.give_back(name) }
+  for at in 0..@lockers.size {
+    invariant @lockers.size == (old @lockers).size
+    invariant every other, before in old @lockers {
+      @lockers[other] == if other < at { given_back(before, name) } else { before }
+    }
+
+    @lockers[at].give_back(name)
+  }
 }
 
 fn Cabinet.offer_or_give_back(edit self, name: Name, km: Km) -> List<Incident> {
+  proved require @visited_by(name) is none
+
   replacement = @replacement(km) else {
     @give_back(name)
     return [:failed(name)]
@@ -177,6 +199,8 @@ pub fn Cabinet.tamper(edit self, at: Size, tampering: Tampering) -> List<Inciden
 
 // Sends a rider elsewhere, when a fault has ended their visit.
 fn Cabinet.reroute(edit self, visit: Visit) -> List<Incident> {
+  proved require @visited_by(visit.rider) is none
+
   match visit.step {
     :deposit(km) => {
       vacancy = @vacancy() else return [:failed(visit.rider)]

@@ -61,6 +61,8 @@ spec fn is_safe(visit: Visit, inside: Battery?, held_for: Name?) -> Bool {
 pub fn Locker.new(battery: Battery?) -> Locker { Locker { battery } }
 
 pub fn Locker.is_visited_by(self, name: Name) -> Bool {
+  claim result == (@visit?.rider == name)
+
   @visit is some(visit) and visit.rider == name
 }
 
@@ -115,6 +117,13 @@ pub fn Locker.give_back(edit self, name: Name) {
   if @held_for == name and @battery is some(pack) and pack.is_healthy() {
     @visit = Visit { rider: name, step: :take_back }
   }
+}
+
+// The locker as `give_back` leaves it.
+pub spec fn given_back(locker: Locker, name: Name) -> Locker {
+  var after = locker
+  after.give_back(name)
+  after
 }
 
 pub fn Locker.end_hold(edit self) {
