@@ -1,6 +1,6 @@
 // The cabinet's controller, which decides what locker each rider is sent to next.
 import ./battery { Battery, Condition, Km }
-import ./locker { Locker, Tampering, Visit, given_back, has_same_custody }
+import ./locker { Locker, Tampering, Visit, given_back, has_same_custody, is_for_trip }
 import ./refusal { Refusal }
 import ./reports { Abandonment, How, Incident }
 import ./rider { Name }
@@ -24,6 +24,19 @@ pub type Cabinet { pub readonly lockers: List<Locker> }
   claim every method except [insert, remove] {
     every at in 0..@lockers.size { has_same_custody((old @lockers)[at], @lockers[at]) }
   }
+  // A swap keeps its rider and its trip from one locker to the next.
+  claim every method except [start_swap, offer_or_give_back, reroute] {
+    every name: Name {
+      every km: Km {
+        if is_swapping(self, name, km) { is_swapping(old self, name, km) }
+      }
+    }
+  }
+
+// Whether this rider is waiting to hand in or collect a battery, for a trip of this length.
+pub spec fn is_swapping(cabinet: Cabinet, name: Name, km: Km) -> Bool {
+  any each in cabinet.lockers { is_for_trip(each, name, km) }
+}
 
 // The first lockers hold full batteries, which are numbered from 1.
 pub fn Cabinet.new(lockers: LockerCount, batteries: Size) -> Cabinet {

@@ -1,4 +1,6 @@
 // Carries out a request on the world. Nothing here waits.
+import ./battery { Km }
+import ./cabinet { is_swapping }
 import ./protocol { Action, Request }
 import ./replies
 import ./rider { Name }
@@ -8,6 +10,17 @@ import ./world { World }
 pub fn run(edit world: World, request: Request) -> Text {
   // **Refusals.** A request that's refused changes nothing.
   claim if fails { identical(world, old world) }
+
+  // **Trips.** The trip on record is the one in the rider's latest `swap` that was accepted.
+  claim every name: Name {
+    every km: Km {
+      if succeeds and request is :act(asker, :swap(asked)) and asker == name {
+        is_swapping(world.cabinet, name, km) == (km == asked)
+      } else if is_swapping(world.cabinet, name, km) {
+        is_swapping(old world.cabinet, name, km)
+      }
+    }
+  }
 
   match request {
     :act(name, action) => {

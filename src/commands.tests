@@ -345,6 +345,17 @@ test "a rider gets their battery back even when every latch has jammed" {
   expect world.at_locker("remove", "ann", 4).starts_with("ok step=none battery=B4 ")
 }
 
+test "the trip that a rider asked for still decides, after a jam and a withdrawn offer" {
+  // B1 is the least charged, and is good for 33 km and not for 34.
+  var world = world_after(["set B1 charge 50", "swap ann 34", "jam 4"])
+  expect world.at_locker("insert", "ann", 5).starts_with("ok step=collect locker=2 ")
+  world.play([each("jam 2", "set B2 charge 50")])
+  expect world.send("status ann").starts_with("ok step=collect locker=3 ")
+
+  world.play(["advance 60", "set B1 charge 50", "swap ann 33"])
+  expect world.send("status ann").starts_with("ok step=collect locker=1 ")
+}
+
 test "a jam doesn't stop a rider whose door is already open" {
   var world = world_partway(5)
   world.play(["jam 1", "remove ann 1", "close ann 1"])

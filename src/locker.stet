@@ -47,6 +47,18 @@ pub spec fn has_same_custody(a: Locker, b: Locker) -> Bool {
   a.battery?.id == b.battery?.id and a.held_for == b.held_for
 }
 
+// Whether this rider is at the locker in a swap for a trip of this length.
+pub spec fn is_for_trip(locker: Locker, name: Name, km: Km) -> Bool {
+  locker.visit is some(visit) and visit.rider == name and trip_of(visit) == km
+}
+
+pub spec fn trip_of(visit: Visit) -> Km? {
+  match visit.step {
+    :deposit(km) | :collect(km) => km
+    :take_back | :close => none
+  }
+}
+
 // What may be behind a door for as long as it's unlatched.
 spec fn is_safe(visit: Visit, inside: Battery?, held_for: Name?) -> Bool {
   match visit.step {

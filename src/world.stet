@@ -3,7 +3,7 @@
 import shared_state { SharedState, Table, Visitor }
 import ./battery { Battery, BatteryId, Condition, Km }
 import ./cabinet { Cabinet, LockerCount }
-import ./locker { Tampering, has_same_custody }
+import ./locker { Tampering, has_same_custody, is_for_trip }
 import ./refusal { Refusal }
 import ./reports { Reports }
 import ./rider { Name, Rider }
@@ -167,6 +167,15 @@ pub fn World.remove(edit self, name: Name, at: Size) {
 
   // A hold ends only when its rider has a battery again.
   claim if fails { identical(self, old self) } else { @riders.get(name) is some(:carrying(_, _)) }
+
+  // A rider only ever takes out their own battery, or one that's fit for their trip.
+  claim if succeeds {
+    before = (old @cabinet.lockers)[at]
+    @riders.get(name) is some(:carrying(pack, _))
+      and before.battery == pack
+      and (before.held_for == name
+        or any km: Km { is_for_trip(before, name, km) and pack.is_fit_for(km) })
+  }
 
   :deposited(deposited_at) = @rider(name) else fail Refusal.hands_full
   pack = @cabinet.remove(name, at, deposited_at)
