@@ -36,7 +36,11 @@ pub type Battery {
   pub readonly temperature: Temperature = ambient,
   pub readonly damage: Damage? = none,
 } where capacity > 0 and charge <= capacity
+  claim if @temperature >= 70_000 { @damage is not none }
   claim every method { @id == old @id }
+  claim every method except [repair] {
+    if old @damage is not none { @damage is not none }
+  }
 
 // A pack that's full and unworn.
 pub fn Battery.new(id: BatteryId) -> Battery { Battery { id } }
@@ -87,6 +91,8 @@ pub fn Battery.charge_for_a_second(edit self) {
 }
 
 fn Battery.drift_toward(edit self, target: Temperature, seconds: Size) {
+  proved require target < hot
+
   drift = seconds * drift_per_second
   @temperature = if @temperature > target {
     max(@temperature - drift, target)
@@ -104,8 +110,8 @@ pub fn Battery.set(edit self, condition: Condition) {
       self = Battery { ..self, capacity, charge: (@charge * capacity).ceil_div(@capacity) }
     }
     :temperature(celsius) => {
+      if celsius * degree >= overheated and @is_healthy() { @damage = :overheated }
       @temperature = celsius * degree
-      if @temperature >= overheated and @is_healthy() { @damage = :overheated }
     }
     :damage(damage) => @damage = damage
   }

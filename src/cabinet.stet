@@ -1,6 +1,8 @@
 // The cabinet's controller, which decides what locker each rider is sent to next.
 import ./battery { Battery, Condition, Km }
-import ./locker { Locker, Tampering, Visit, given_back, has_same_custody, is_for_trip }
+import ./locker {
+  Locker, Tampering, Visit, given_back, has_same_custody, is_for_trip, keeps_quarantine,
+}
 import ./refusal { Refusal }
 import ./reports { Abandonment, How, Incident }
 import ./rider { Name }
@@ -23,6 +25,9 @@ pub type Cabinet { pub readonly lockers: List<Locker> }
   // Only a rider's hands move a battery, or end its hold.
   claim every method except [insert, remove] {
     every at in 0..@lockers.size { has_same_custody((old @lockers)[at], @lockers[at]) }
+  }
+  claim every method except [set_battery, tamper] {
+    every at, before in old @lockers { keeps_quarantine(before, @lockers[at]) }
   }
   // A swap keeps its rider and its trip from one locker to the next.
   claim every method except [start_swap, offer_or_give_back, reroute] {

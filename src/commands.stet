@@ -4,7 +4,7 @@ import ./cabinet { is_swapping }
 import ./protocol { Action, Request }
 import ./replies
 import ./rider { Name }
-import ./world { World }
+import ./world { World, is_damaged }
 
 // Returns the reply.
 pub fn run(edit world: World, request: Request) -> Text {
@@ -19,6 +19,24 @@ pub fn run(edit world: World, request: Request) -> Text {
       } else if is_swapping(world.cabinet, name, km) {
         is_swapping(old world.cabinet, name, km)
       }
+    }
+  }
+
+  // **Quarantine.** Only a repair of that locker ends it, and only `set` changes the charge.
+  claim every at, before in old world.cabinet.lockers {
+    if before.is_quarantined() and request != :tamper(at, :repair) {
+      after = world.cabinet.lockers[at]
+      after.is_quarantined()
+        and after.battery?.id == before.battery?.id
+        and (request is :set(id, _) and id == before.battery?.id
+          or after.battery?.charge == before.battery?.charge)
+    }
+  }
+
+  // A battery stays damaged, wherever it goes, until the locker that it's in is repaired.
+  claim every id: Int {
+    if is_damaged(old world, id) and not is_damaged(world, id) {
+      request is :tamper(at, :repair) and world.cabinet.lockers.get(at)?.battery?.id == id
     }
   }
 

@@ -36,11 +36,16 @@ pub type Locker {
   claim if @visit is some(visit) { is_safe(visit, @battery, @held_for) }
   claim every method except [insert, remove, end_hold] { has_same_custody(old self, self) }
   // **Quarantine.** A damaged battery stays latched in, and gains no charge.
-  claim every method except [set_battery, tamper] {
-    if (old self).is_quarantined() {
-      @is_quarantined() and @battery?.charge == (old @battery)?.charge
-    }
+  claim every method except [set_battery, tamper] { keeps_quarantine(old self, self) }
+
+// If a battery was in quarantine, it still is, and has the same charge.
+pub spec fn keeps_quarantine(before: Locker, after: Locker) -> Bool {
+  if before.is_quarantined() {
+    after.is_quarantined()
+      and after.battery?.id == before.battery?.id
+      and after.battery?.charge == before.battery?.charge
   }
+}
 
 // Both have the same battery, held for the same rider.
 pub spec fn has_same_custody(a: Locker, b: Locker) -> Bool {
@@ -87,6 +92,8 @@ pub fn Locker.can_offer(self, km: Km) -> Bool {
 fn Locker.is_available(self) -> Bool { @visit is none and @held_for is none and not @is_jammed }
 
 pub fn Locker.is_quarantined(self) -> Bool {
+  claim result == (@visit is none and @battery is some(pack) and pack.damage is not none)
+
   @visit is none and @battery is some(pack) and not pack.is_healthy()
 }
 

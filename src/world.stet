@@ -2,8 +2,8 @@
 // battery is. A change runs on a draft, so one that's refused leaves the world as it was.
 import shared_state { SharedState, Table, Visitor }
 import ./battery { Battery, BatteryId, Condition, Km }
-import ./cabinet { Cabinet, LockerCount }
-import ./locker { Tampering, has_same_custody, is_for_trip }
+import ./cabinet { Cabinet, LockerCount, is_swapping }
+import ./locker { Tampering, has_same_custody, is_for_trip, keeps_quarantine }
 import ./refusal { Refusal }
 import ./reports { Reports }
 import ./rider { Name, Rider }
@@ -63,6 +63,31 @@ pub type World {
       if before.held_for is not none { has_same_custody(before, @cabinet.lockers[at]) }
     }
   }
+  claim every method { @cabinet.lockers.size == (old @cabinet.lockers).size }
+  claim every method except [start_swap] {
+    every name: Name {
+      every km: Km {
+        if is_swapping(@cabinet, name, km) { is_swapping(old @cabinet, name, km) }
+      }
+    }
+  }
+  claim every method except [set_battery, tamper] {
+    every at, before in old @cabinet.lockers { keeps_quarantine(before, @cabinet.lockers[at]) }
+  }
+  // Riding, cooling and changing hands never hide a battery's damage.
+  claim every method except [tamper] {
+    every id: Int {
+      if is_damaged(old self, id) { is_damaged(self, id) }
+    }
+  }
+
+pub spec fn is_damaged(world: World, id: Int) -> Bool {
+  place = world.places.get(id) else return false
+  match place {
+    :locker(at) => world.cabinet.lockers.get(at)?.battery is some(pack) and pack.damage is not none
+    :rider(name) => world.riders.get(name) is some(:carrying(pack, _)) and pack.damage is not none
+  }
+}
 
 pub fn World.new(lockers: LockerCount, batteries: Size) -> World {
   require batteries <= lockers
@@ -231,6 +256,15 @@ pub fn World.advance(edit self, seconds: Seconds) {
 // ## What a test can do
 
 pub fn World.set_battery(edit self, id: BatteryId, condition: Condition) {
+  claim every at, before in old @cabinet.lockers {
+    after = @cabinet.lockers[at]
+    if before.battery?.id != id {
+      keeps_quarantine(before, after)
+    } else if before.is_quarantined() {
+      after.is_quarantined() and after.battery?.id == id
+    }
+  }
+
   match @place_of(id) {
     :locker(at) => @reports.add(@now, @cabinet.set_battery(at, condition))
     :rider(name) => {
@@ -242,5 +276,15 @@ pub fn World.set_battery(edit self, id: BatteryId, condition: Condition) {
 }
 
 pub fn World.tamper(edit self, at: Size, tampering: Tampering) {
+  claim every other, before in old @cabinet.lockers {
+    if other != at or tampering is not :repair { keeps_quarantine(before, @cabinet.lockers[other]) }
+  }
+
+  claim every id: Int {
+    if is_damaged(old self, id) and not is_damaged(self, id) {
+      tampering is :repair and @cabinet.lockers.get(at)?.battery?.id == id
+    }
+  }
+
   @reports.add(@now, @cabinet.tamper(at, tampering))
 }
