@@ -1,7 +1,8 @@
 // The cabinet's controller, which decides what locker each rider is sent to next.
 import ./battery { Battery, Condition, Km }
 import ./locker {
-  Locker, Tampering, Visit, given_back, has_same_custody, is_for_trip, keeps_quarantine,
+  Locker, Tampering, Visit, given_back, has_same_custody, is_for_trip, is_safe_to_charge,
+  keeps_quarantine,
 }
 import ./refusal { Refusal }
 import ./reports { Abandonment, How, Incident }
@@ -188,6 +189,14 @@ pub fn Cabinet.tick(edit self) -> List<Incident> {
   claim every at, each in @lockers {
     if each.visit is some(visit) {
       (old @lockers)[at].visit?.seconds_left == visit.seconds_left + 1
+    }
+  }
+
+  // **Charging.** A battery gains 1 kW until it's full if that's safe, and otherwise nothing.
+  claim every at, before in old @lockers {
+    if before.battery is some(pack) {
+      gain = if is_safe_to_charge(before) { min(1_000, pack.capacity - pack.charge) } else { 0 }
+      @lockers[at].battery is some(charged) and charged.charge == pack.charge + gain
     }
   }
 

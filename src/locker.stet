@@ -64,6 +64,15 @@ pub spec fn trip_of(visit: Visit) -> Km? {
   }
 }
 
+// The door is latched, the charger works, and the battery is undamaged and under 45 °C.
+pub spec fn is_safe_to_charge(locker: Locker) -> Bool {
+  locker.visit is none
+    and not locker.is_charger_broken
+    and locker.battery is some(pack)
+    and pack.damage is none
+    and pack.temperature < 45_000
+}
+
 // What may be behind a door for as long as it's unlatched.
 spec fn is_safe(visit: Visit, inside: Battery?, held_for: Name?) -> Bool {
   match visit.step {
@@ -99,6 +108,8 @@ pub fn Locker.is_quarantined(self) -> Bool {
 
 // The charger only runs behind a latched door.
 pub fn Locker.is_charging(self) -> Bool {
+  claim result == (is_safe_to_charge(self) and @battery?.charge != @battery?.capacity)
+
   @visit is none and not @is_charger_broken and @battery is some(pack) and pack.accepts_charge()
 }
 

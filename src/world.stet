@@ -3,7 +3,7 @@
 import shared_state { SharedState, Table, Visitor }
 import ./battery { Battery, BatteryId, Condition, Km }
 import ./cabinet { Cabinet, LockerCount, is_swapping }
-import ./locker { Tampering, has_same_custody, is_for_trip, keeps_quarantine }
+import ./locker { Tampering, has_same_custody, is_for_trip, is_safe_to_charge, keeps_quarantine }
 import ./refusal { Refusal }
 import ./reports { Reports }
 import ./rider { Name, Rider }
@@ -73,6 +73,14 @@ pub type World {
   }
   claim every method except [set_battery, tamper] {
     every at, before in old @cabinet.lockers { keeps_quarantine(before, @cabinet.lockers[at]) }
+  }
+  // A battery in a locker is only changed by time, or by a test.
+  claim every method except [advance, set_battery, tamper] {
+    every at, before in old @cabinet.lockers {
+      if before.battery is some(pack) and @cabinet.lockers[at].battery is some(same) {
+        same == pack
+      }
+    }
   }
   // Riding, cooling and changing hands never hide a battery's damage.
   claim every method except [tamper] {
@@ -241,6 +249,13 @@ pub fn World.advance(edit self, seconds: Seconds) {
   // **Walking away.** If nobody does anything for a minute, every door is shut and latched.
   claim if seconds >= 60 {
     every each in @cabinet.lockers { each.visit is none }
+  }
+
+  // A battery that's still hot, or still behind an unlatched door, hasn't been charged.
+  claim every at, after in @cabinet.lockers {
+    if not is_safe_to_charge(after) {
+      after.battery?.charge == (old @cabinet.lockers)[at].battery?.charge
+    }
   }
 
   for elapsed in 0..seconds {
