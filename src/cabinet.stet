@@ -38,6 +38,25 @@ pub type Cabinet { pub readonly lockers: List<Locker> }
       }
     }
   }
+  claim every method { makes_best_offers(old self, self) }
+
+// No other battery that could be offered has less charge, or the same in a lower locker.
+spec fn is_best_for(cabinet: Cabinet, chosen: Int, km: Km) -> Bool {
+  cabinet.lockers.get(chosen)?.battery is some(picked) and every at, other in cabinet.lockers {
+    if other.can_offer(km) and other.battery is some(pack) {
+      picked.charge < pack.charge or (picked.charge == pack.charge and chosen <= at)
+    }
+  }
+}
+
+// **Choice.** Any locker that has just been unlatched to offer its battery was the best choice.
+pub spec fn makes_best_offers(before: Cabinet, after: Cabinet) -> Bool {
+  every at, each in after.lockers {
+    if each.visit?.step is some(:collect(km)) and before.lockers.get(at)?.visit is none {
+      is_best_for(after, at, km)
+    }
+  }
+}
 
 // Whether this rider is waiting to hand in or collect a battery, for a trip of this length.
 pub spec fn is_swapping(cabinet: Cabinet, name: Name, km: Km) -> Bool {
@@ -70,13 +89,7 @@ fn Cabinet.vacancy(self) -> Size? { @lockers.find_where(each => each.is_vacant()
 fn Cabinet.replacement(self, km: Km) -> Size? {
   claim (result is none) == @lockers.all(each => not each.can_offer(km))
   claim if result is some(chosen) {
-    chosen < @lockers.size and @lockers[chosen].can_offer(km) and every other in @lockers {
-      if other.can_offer(km)
-          and other.battery is some(pack)
-          and @lockers[chosen].battery is some(picked) {
-        picked.charge <= pack.charge
-      }
-    }
+    chosen < @lockers.size and @lockers[chosen].can_offer(km) and is_best_for(self, chosen, km)
   }
 
   var best: Size? = none, least_charge = 0

@@ -92,9 +92,20 @@ pub fn Locker.is_visited_by(self, name: Name) -> Bool {
   @visit is some(visit) and visit.rider == name
 }
 
-pub fn Locker.is_vacant(self) -> Bool { @is_available() and @battery is none }
+pub fn Locker.is_vacant(self) -> Bool {
+  claim result == (@battery is none and @visit is none and not @is_jammed)
+
+  @is_available() and @battery is none
+}
 
 pub fn Locker.can_offer(self, km: Km) -> Bool {
+  claim result
+    == (@battery is some(pack)
+      and pack.is_fit_for(km)
+      and @held_for is none
+      and @visit is none
+      and not @is_jammed)
+
   @is_available() and @battery is some(pack) and pack.is_fit_for(km)
 }
 

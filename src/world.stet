@@ -2,7 +2,7 @@
 // battery is. A change runs on a draft, so one that's refused leaves the world as it was.
 import shared_state { SharedState, Table, Visitor }
 import ./battery { Battery, BatteryId, Condition, Km }
-import ./cabinet { Cabinet, LockerCount, is_swapping }
+import ./cabinet { Cabinet, LockerCount, is_swapping, makes_best_offers }
 import ./locker { Tampering, has_same_custody, is_for_trip, is_safe_to_charge, keeps_quarantine }
 import ./refusal { Refusal }
 import ./reports { Reports }
@@ -71,6 +71,7 @@ pub type World {
       }
     }
   }
+  claim every method { makes_best_offers(old @cabinet, @cabinet) }
   claim every method except [set_battery, tamper] {
     every at, before in old @cabinet.lockers { keeps_quarantine(before, @cabinet.lockers[at]) }
   }
