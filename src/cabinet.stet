@@ -1,7 +1,7 @@
 // The cabinet's controller, which decides what locker each rider is sent to next.
 import ./battery { Battery, Condition, Km }
 import ./locker {
-  Locker, Tampering, Visit, given_back, has_same_custody, is_for_trip, is_safe_to_charge,
+  Locker, Step, Tampering, Visit, given_back, has_same_custody, is_for_trip, is_safe_to_charge,
   keeps_quarantine,
 }
 import ./refusal { Refusal }
@@ -118,6 +118,17 @@ fn Cabinet.check_exists(self, at: Size) {
 // A rider whose battery is here already goes straight to a replacement. Nothing is reserved for
 // any other rider until they've handed theirs in.
 pub fn Cabinet.start_swap(edit self, name: Name, km: Km) {
+  claim if succeeds {
+    step: Step = if (old self).holding_for(name) is none { :deposit(km) } else { :collect(km) }
+    any each in @lockers { each.visit == Visit { rider: name, step } }
+  }
+
+  claim if (old self).holding_for(name) is none {
+    every at, before in old @lockers {
+      if not before.is_vacant() { @lockers[at] == before }
+    }
+  }
+
   if @visited_by(name) is not none { fail Refusal.in_progress }
   replacement = @replacement(km) else fail Refusal.no_replacement
   if @holding_for(name) is not none { return @lockers[replacement].offer(name, km) }
@@ -147,6 +158,14 @@ pub fn Cabinet.remove(edit self, name: Name, at: Size, deposited_at: Size) -> Ba
 }
 
 pub fn Cabinet.close(edit self, name: Name, at: Size) -> List<Incident> {
+  // A rider who has handed their battery in is offered a replacement, if there is one.
+  claim if succeeds
+      and (old @lockers)[at].visit?.step is some(:deposit(km))
+      and (old @lockers)[at].battery is not none
+      and (old @lockers).any(each => each.can_offer(km)) {
+    any each in @lockers { each.visit == Visit { rider: name, step: :collect(km) } }
+  }
+
   @check_exists(at)
   visit = @lockers[at].close(name)
   var incidents = @quarantine_report(at)

@@ -1,4 +1,5 @@
 import sim
+import ./world { can_swap, can_take_back }
 
 // Handles a request as talk.stet does. It needs no draft, since a refusal changes nothing.
 fn World.send(edit self, line: Str) -> Text {
@@ -183,6 +184,15 @@ test "a rider who leaves the replacement where it is may ask for another" {
   var world = world_partway(5)
   expect world.send("close ann 1") == "ok step=none held=4"
   expect world.send("swap ann 10").starts_with("ok step=collect locker=1 ")
+}
+
+test "the proved journeys start from states that riders really reach" {
+  expect can_swap(world_after(["ride ann 40"]), "ann", 66)
+
+  var held = world_partway(4)
+  expect can_take_back(held, "ann", 3)
+  held.play(["advance 60", "jam 5"])
+  expect can_swap(held, "ann", 66)
 }
 
 // ## Time

@@ -1,9 +1,13 @@
 // All that's simulated, which every connection shares: the cabinet, the riders and where each
 // battery is. A change runs on a draft, so one that's refused leaves the world as it was.
+part journeys
+
 import shared_state { SharedState, Table, Visitor }
 import ./battery { Battery, BatteryId, Condition, Km }
 import ./cabinet { Cabinet, LockerCount, is_swapping, makes_best_offers }
-import ./locker { Tampering, has_same_custody, is_for_trip, is_safe_to_charge, keeps_quarantine }
+import ./locker {
+  Tampering, Visit, has_same_custody, is_for_trip, is_safe_to_charge, keeps_quarantine,
+}
 import ./refusal { Refusal }
 import ./reports { Reports }
 import ./rider { Name, Rider }
@@ -175,6 +179,12 @@ fn World.check_joined(self, name: Name) {
 }
 
 pub fn World.start_swap(edit self, name: Name, km: Km) {
+  claim succeeds
+    == old (@riders.has(name)
+      and @cabinet.visited_by(name) is none
+      and @cabinet.lockers.any(each => each.can_offer(km))
+      and @cabinet.lockers.any(each => each.is_vacant() or each.held_for == name))
+
   @check_joined(name)
   @cabinet.start_swap(name, km)
 }
@@ -225,22 +235,6 @@ pub fn World.close(edit self, name: Name, at: Size) {
 pub fn World.cancel(edit self, name: Name) {
   @check_joined(name)
   @reports.add(@now, @cabinet.cancel(name))
-}
-
-// **Taking back.** Whatever state the cabinet is in, these three steps give a rider the healthy
-// battery that's held for them. Nothing calls this, since it's here to be proved.
-pub fn can_take_back(take world: World, name: Name, at: Size) -> Bool {
-  require at < world.cabinet.lockers.size
-  require world.cabinet.lockers[at].held_for == name
-  require world.cabinet.lockers[at].battery is some(pack) and pack.damage is none
-  claim succeeds and result
-  claim never panics
-
-  returned = world.cabinet.lockers[at].battery?.id
-  world.cancel(name)
-  world.open(name, at)
-  world.remove(name, at)
-  world.rider(name) is :carrying(in_hand, _) and in_hand.id == returned
 }
 
 // ## Time

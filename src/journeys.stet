@@ -1,0 +1,75 @@
+// What a rider can always do, step by step. Only tests call these, since they're here to be proved.
+part of world
+
+// **Swapping.** If there's a fit battery, and a place for the rider's own, a rider who follows the
+// cabinet's directions leaves with a fit one from stock.
+pub fn can_swap(take world: World, name: Name, km: Km) -> Bool {
+  require world.riders.has(name) and world.cabinet.visited_by(name) is none
+  require world.cabinet.lockers.any(each => each.can_offer(km))
+  require world.cabinet.lockers.any(each => each.is_vacant() or each.held_for == name)
+  claim succeeds and result
+
+  world.start_swap(name, km)
+  if world.rider(name) is :carrying(_, _) {
+    hand_in(edit world, name, km, world.cabinet.visited_by(name) else return false)
+  }
+
+  full = world.cabinet.visited_by(name) else return false
+  offered = world.cabinet.lockers[full]
+
+  // The door that they're sent to offers a replacement, so what's behind it is fit.
+  prove offered.visit == Visit { rider: name, step: :collect(km) }
+  collect(edit world, name, km, full)
+  world.rider(name) is :carrying(pack, _)
+    and offered.battery == pack
+    and offered.held_for is none
+    and pack.is_fit_for(km)
+    and world.cabinet.visited_by(name) is none
+}
+
+fn hand_in(edit world: World, name: Name, km: Km, at: Size) {
+  proved require world.riders.get(name) is some(:carrying(_, _))
+  proved require world.cabinet.lockers.get(at)?.visit == Visit { rider: name, step: :deposit(km) }
+  proved require world.cabinet.lockers.any(each => each.can_offer(km))
+  claim succeeds and world.riders.get(name) is some(:deposited(_))
+  claim any each in world.cabinet.lockers {
+    each.visit == Visit { rider: name, step: :collect(km) }
+  }
+
+  spec stock = world.cabinet.lockers.find_where(each => each.can_offer(km)) else 0
+  world.open(name, at)
+  world.insert(name, at)
+  prove world.cabinet.lockers[stock].can_offer(km)
+  prove world.cabinet.lockers.any(each => each.can_offer(km))
+  prove world.cabinet.lockers[at].visit?.step == :deposit(km)
+  prove world.cabinet.lockers[at].battery is not none
+  world.close(name, at)
+}
+
+fn collect(edit world: World, name: Name, km: Km, at: Size) {
+  proved require world.riders.get(name) is some(:deposited(_))
+  proved require world.cabinet.lockers.get(at)?.visit == Visit { rider: name, step: :collect(km) }
+  claim succeeds and world.cabinet.visited_by(name) is none
+  claim world.riders.get(name) is some(:carrying(pack, _))
+    and (old world.cabinet.lockers)[at].battery == pack
+
+  world.open(name, at)
+  world.remove(name, at)
+  world.close(name, at)
+}
+
+// **Taking back.** Whatever state the cabinet is in, these three steps give a rider the healthy
+// battery that's held for them.
+pub fn can_take_back(take world: World, name: Name, at: Size) -> Bool {
+  require at < world.cabinet.lockers.size
+  require world.cabinet.lockers[at].held_for == name
+  require world.cabinet.lockers[at].battery is some(pack) and pack.damage is none
+  claim succeeds and result
+  claim never panics
+
+  returned = world.cabinet.lockers[at].battery?.id
+  world.cancel(name)
+  world.open(name, at)
+  world.remove(name, at)
+  world.rider(name) is :carrying(in_hand, _) and in_hand.id == returned
+}
