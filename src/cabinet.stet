@@ -5,7 +5,7 @@ import ./locker {
   keeps_quarantine,
 }
 import ./refusal { Refusal }
-import ./reports { Abandonment, How, Incident }
+import ./reports { Abandonment, How, Incident, times_quarantined }
 import ./rider { Name }
 
 pub type LockerCount = Int where 2 <= it <= 100
@@ -54,6 +54,21 @@ pub spec fn makes_best_offers(before: Cabinet, after: Cabinet) -> Bool {
   every at, each in after.lockers {
     if each.visit?.step is some(:collect(km)) and before.lockers.get(at)?.visit is none {
       is_best_for(after, at, km)
+    }
+  }
+}
+
+// One if this battery has just been quarantined in this locker, and otherwise none.
+pub spec fn new_quarantines(before: Cabinet, after: Cabinet, at: Int, id: Int) -> Int {
+  was = before.lockers.get(at) else return 0
+  now = after.lockers.get(at) else return 0
+  if now.is_quarantined() and not was.is_quarantined() and now.battery?.id == id { 1 } else { 0 }
+}
+
+spec fn reports_quarantines(before: Cabinet, after: Cabinet, incidents: [Incident]) -> Bool {
+  every at: Int {
+    every id: Int {
+      times_quarantined(incidents, at, id) == new_quarantines(before, after, at, id)
     }
   }
 }
@@ -158,6 +173,8 @@ pub fn Cabinet.remove(edit self, name: Name, at: Size, deposited_at: Size) -> Ba
 }
 
 pub fn Cabinet.close(edit self, name: Name, at: Size) -> List<Incident> {
+  claim if succeeds { reports_quarantines(old self, self, result) }
+
   // A rider who has handed their battery in is offered a replacement, if there is one.
   claim if succeeds
       and (old @lockers)[at].visit?.step is some(:deposit(km))
@@ -182,6 +199,8 @@ pub fn Cabinet.close(edit self, name: Name, at: Size) -> List<Incident> {
 
 // Ends whatever the rider was doing, and lets them take back the battery that they handed in.
 pub fn Cabinet.cancel(edit self, name: Name) -> List<Incident> {
+  claim reports_quarantines(old self, self, result)
+
   visited = @visited_by(name)
   @give_back(name)
   if visited is some(at) { @quarantine_report(at) } else { [] }
@@ -206,6 +225,7 @@ fn Cabinet.give_back(edit self, name: Name) {
 
 fn Cabinet.offer_or_give_back(edit self, name: Name, km: Km) -> List<Incident> {
   proved require @visited_by(name) is none
+  claim reports_quarantines(old self, self, result)
 
   replacement = @replacement(km) else {
     @give_back(name)
@@ -218,6 +238,8 @@ fn Cabinet.offer_or_give_back(edit self, name: Name, km: Km) -> List<Incident> {
 
 // Lets one second pass, and reports the visits whose time is up.
 pub fn Cabinet.tick(edit self) -> List<Incident> {
+  claim reports_quarantines(old self, self, result)
+
   claim every at, each in @lockers {
     if each.visit is some(visit) {
       (old @lockers)[at].visit?.seconds_left == visit.seconds_left + 1
@@ -234,6 +256,14 @@ pub fn Cabinet.tick(edit self) -> List<Incident> {
 
   var incidents = List<Incident>()
   for at in 0..@lockers.size {
+    invariant every other: Int {
+      every id: Int {
+        times_quarantined(incidents, other, id) == new_quarantines(old self, self, other, id)
+      }
+    }
+
+    invariant every other in at..@lockers.size { @lockers[other] == (old @lockers)[other] }
+
     visit = @lockers[at].tick() else continue
     incidents += @quarantine_report(at)
     incidents.push(@abandoned(at, visit, if visit.is_open { :left_open } else { :never_opened }))
@@ -243,6 +273,8 @@ pub fn Cabinet.tick(edit self) -> List<Incident> {
 }
 
 pub fn Cabinet.set_battery(edit self, at: Size, condition: Condition) -> List<Incident> {
+  claim reports_quarantines(old self, self, result)
+
   was_quarantined = @lockers[at].is_quarantined()
   ended = @lockers[at].set_battery(condition)
   var incidents: List<Incident> = if was_quarantined { [] } else { @quarantine_report(at) }
@@ -251,6 +283,8 @@ pub fn Cabinet.set_battery(edit self, at: Size, condition: Condition) -> List<In
 }
 
 pub fn Cabinet.tamper(edit self, at: Size, tampering: Tampering) -> List<Incident> {
+  claim if succeeds { reports_quarantines(old self, self, result) }
+
   @check_exists(at)
   ended = @lockers[at].tamper(tampering) else return []
   @reroute(ended)
@@ -259,6 +293,7 @@ pub fn Cabinet.tamper(edit self, at: Size, tampering: Tampering) -> List<Inciden
 // Sends a rider elsewhere, when a fault has ended their visit.
 fn Cabinet.reroute(edit self, visit: Visit) -> List<Incident> {
   proved require @visited_by(visit.rider) is none
+  claim reports_quarantines(old self, self, result)
 
   match visit.step {
     :deposit(km) => {

@@ -476,6 +476,19 @@ fn check_quarantine(request: Str, before: [Text], after: [Text]) {
   }
 }
 
+fn check_quarantine_reports(before: [Text], after: [Text], reported: Str) {
+  var begun = 0
+  for at, line in after {
+    if line == before[at] or field(line, "state") != "quarantined" { continue }
+    if field(before[at], "state") == "quarantined" { continue }
+    begun += 1
+    pack = "battery={field(line, "battery")} damage={field(line, "damage")}"
+    expect reported.contains(" kind=quarantined locker={at + 1} {pack}")
+  }
+
+  expect reported.count(" kind=quarantined ") == begun
+}
+
 fn check_walking_away(current: World, statuses: [Text], last_report: Int) {
   var trial = copy current
   trial.play(["advance 60"])
@@ -506,7 +519,8 @@ test "the rules hold, whatever riders do and whatever breaks" {
 
       lockers_before = replace(edit lockers, current.locker_lines())
       statuses_before = replace(edit statuses, current.statuses())
-      new_reports = number(current.send("reports {last_report}"), "count")
+      reported = current.send("reports {last_report}")
+      new_reports = number(reported, "count")
       last_report += new_reports
       if not is_accepted {
         expect lockers == lockers_before and statuses == statuses_before and new_reports == 0
@@ -522,6 +536,7 @@ test "the rules hold, whatever riders do and whatever breaks" {
       check_offers(lockers, trips)
       check_batteries(lockers, statuses)
       check_quarantine(request, lockers_before, lockers)
+      check_quarantine_reports(lockers_before, lockers, reported)
       check_walking_away(current, statuses, last_report)
     }
   })

@@ -37,8 +37,14 @@ fn hand_in(edit world: World, name: Name, km: Km, at: Size) {
   }
 
   spec stock = world.cabinet.lockers.find_where(each => each.can_offer(km)) else 0
+
+  // Nothing stands in the way of the deposit, and it doesn't touch the replacement.
+  prove world.cabinet.lockers[at].battery is none
   world.open(name, at)
+  prove world.cabinet.lockers[at].battery is none
+  prove world.cabinet.lockers[at].visit == Visit { rider: name, step: :deposit(km), is_open: true }
   world.insert(name, at)
+  prove world.cabinet.lockers[at].visit == Visit { rider: name, step: :deposit(km), is_open: true }
   prove world.cabinet.lockers[stock].can_offer(km)
   prove world.cabinet.lockers.any(each => each.can_offer(km))
   prove world.cabinet.lockers[at].visit?.step == :deposit(km)

@@ -25,15 +25,29 @@ pub type How = never_opened | left_open | closed_early
 // Reports are numbered from 1.
 pub data Report { number: Size, time: Size, incident: Incident }
 
-pub type Reports { latest: Queue<Report> = Queue(), count: Size = 0 }
+pub type Reports {
+  latest: Queue<Report> = Queue(),
+  count: Size = 0,
+  pub readonly history: ProofOnly<List<Incident>> = proof_only([]),  // Even those that aren't kept.
+}
+  claim @history.size == @count
+
+pub spec fn times_quarantined(incidents: [Incident], at: Int, id: Int) -> Int {
+  incidents.count(each => each is :quarantined(locker, pack, _) and locker == at and pack == id)
+}
 
 pub fn Reports.new() -> Reports { Reports {} }
 
 pub fn Reports.visit_tables(edit self, edit visitor: Visitor) { @latest.visit(edit visitor) }
 
 pub fn Reports.add(edit self, time: Size, incidents: [Incident], limit: Size = max_kept) {
-  for incident in incidents {
+  claim @history == old @history + incidents
+
+  for at, incident in incidents {
+    invariant @history == old @history + incidents[..at] and @history.size == @count
+
     @count += 1
+    @history = proof_only(@history + [incident])
     @latest.push_back(Report { number: @count, time, incident })
     if @latest.size() > limit { @latest.pop_front() }
   }

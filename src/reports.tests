@@ -12,3 +12,19 @@ test "only the latest reports are kept, and they're read a page at a time" {
   expect numbers_after(reports, 250).is_empty()
   expect numbers_after(reports, 999).is_empty()
 }
+
+type Few = Int where 1 <= it <= 8
+
+test "the reports agree with a plain list" (batches: List<List<Incident>>, limit: Few) {
+  var reports = Reports(), model = List<Report>()
+  for time, batch in batches {
+    reports.add(time, batch, limit: limit)
+    for incident in batch {
+      model.push(Report { number: model.size + 1, time, incident })
+    }
+  }
+
+  for after in 0..=model.size + 1 {
+    expect reports.page_after(after) == model.last_items(limit).filter(each => each.number > after)
+  }
+}

@@ -4,12 +4,12 @@ part journeys
 
 import shared_state { SharedState, Table, Visitor }
 import ./battery { Battery, BatteryId, Condition, Km }
-import ./cabinet { Cabinet, LockerCount, is_swapping, makes_best_offers }
+import ./cabinet { Cabinet, LockerCount, is_swapping, makes_best_offers, new_quarantines }
 import ./locker {
   Tampering, Visit, has_same_custody, is_for_trip, is_safe_to_charge, keeps_quarantine,
 }
 import ./refusal { Refusal }
-import ./reports { Reports }
+import ./reports { Reports, times_quarantined }
 import ./rider { Name, Rider }
 
 const max_riders = 100_000
@@ -87,12 +87,24 @@ pub type World {
       }
     }
   }
+  // Each quarantine is reported once, as it begins, and no other is.
+  claim every method { reports_quarantines(old self, self) }
   // Riding, cooling and changing hands never hide a battery's damage.
   claim every method except [tamper] {
     every id: Int {
       if is_damaged(old self, id) { is_damaged(self, id) }
     }
   }
+
+spec fn reports_quarantines(before: World, after: World) -> Bool {
+  every at: Int {
+    every id: Int {
+      times_quarantined(after.reports.history, at, id)
+        == times_quarantined(before.reports.history, at, id)
+          + new_quarantines(before.cabinet, after.cabinet, at, id)
+    }
+  }
+}
 
 pub spec fn is_damaged(world: World, id: Int) -> Bool {
   place = world.places.get(id) else return false
@@ -257,6 +269,8 @@ pub fn World.advance(edit self, seconds: Seconds) {
     invariant every each in @cabinet.lockers {
       if each.visit is some(visit) { visit.seconds_left <= 60 - elapsed }
     }
+
+    invariant reports_quarantines(old self, self)
 
     @now += 1
     @reports.add(@now, @cabinet.tick())
