@@ -2,10 +2,10 @@
 import ./battery { Battery, Condition, Km }
 import ./locker {
   Locker, Step, Tampering, Visit, given_back, has_same_custody, is_for_trip, is_safe_to_charge,
-  keeps_quarantine,
+  is_unfinished, visit_after, keeps_quarantine,
 }
 import ./refusal { Refusal }
-import ./reports { Abandonment, How, Incident, times_quarantined }
+import ./reports { Abandonment, How, Incident, times_abandoned, times_quarantined }
 import ./rider { Name }
 
 pub type LockerCount = Int where 2 <= it <= 100
@@ -70,6 +70,28 @@ spec fn reports_quarantines(before: Cabinet, after: Cabinet, incidents: [Inciden
     every id: Int {
       times_quarantined(incidents, at, id) == new_quarantines(before, after, at, id)
     }
+  }
+}
+
+// One if this rider was at this locker and no longer is, and otherwise none.
+pub spec fn departures(before: Cabinet, after: Cabinet, at: Int, name: Name) -> Int {
+  was = before.lockers.get(at) else return 0
+  now = after.lockers.get(at) else return 0
+  if was.is_visited_by(name) and not now.is_visited_by(name) { 1 } else { 0 }
+}
+
+// Those who have left a locker are each reported once for abandoning it, and nobody else is.
+spec fn reports_departures(before: Cabinet, after: Cabinet, incidents: [Incident]) -> Bool {
+  every at: Int {
+    every name: Name {
+      times_abandoned(incidents, at, name) == departures(before, after, at, name)
+    }
+  }
+}
+
+spec fn has_no_abandonment(incidents: [Incident]) -> Bool {
+  every at: Int {
+    every name: Name { times_abandoned(incidents, at, name) == 0 }
   }
 }
 
@@ -174,6 +196,13 @@ pub fn Cabinet.remove(edit self, name: Name, at: Size, deposited_at: Size) -> Ba
 
 pub fn Cabinet.close(edit self, name: Name, at: Size) -> List<Incident> {
   claim if succeeds { reports_quarantines(old self, self, result) }
+  claim if succeeds {
+    if is_unfinished((old @lockers)[at]) {
+      reports_departures(old self, self, result)
+    } else {
+      has_no_abandonment(result)
+    }
+  }
 
   // A rider who has handed their battery in is offered a replacement, if there is one.
   claim if succeeds
@@ -200,6 +229,7 @@ pub fn Cabinet.close(edit self, name: Name, at: Size) -> List<Incident> {
 // Ends whatever the rider was doing, and lets them take back the battery that they handed in.
 pub fn Cabinet.cancel(edit self, name: Name) -> List<Incident> {
   claim reports_quarantines(old self, self, result)
+  claim has_no_abandonment(result)
 
   visited = @visited_by(name)
   @give_back(name)
@@ -226,6 +256,7 @@ fn Cabinet.give_back(edit self, name: Name) {
 fn Cabinet.offer_or_give_back(edit self, name: Name, km: Km) -> List<Incident> {
   proved require @visited_by(name) is none
   claim reports_quarantines(old self, self, result)
+  claim has_no_abandonment(result)
 
   replacement = @replacement(km) else {
     @give_back(name)
@@ -239,6 +270,8 @@ fn Cabinet.offer_or_give_back(edit self, name: Name, km: Km) -> List<Incident> {
 // Lets one second pass, and reports the visits whose time is up.
 pub fn Cabinet.tick(edit self) -> List<Incident> {
   claim reports_quarantines(old self, self, result)
+  claim reports_departures(old self, self, result)
+  claim every at, before in old @lockers { @lockers[at].visit == visit_after(before, 1) }
 
   claim every at, each in @lockers {
     if each.visit is some(visit) {
@@ -262,6 +295,7 @@ pub fn Cabinet.tick(edit self) -> List<Incident> {
       }
     }
 
+    invariant reports_departures(old self, self, incidents)
     invariant every other in at..@lockers.size { @lockers[other] == (old @lockers)[other] }
 
     visit = @lockers[at].tick() else continue
@@ -274,6 +308,7 @@ pub fn Cabinet.tick(edit self) -> List<Incident> {
 
 pub fn Cabinet.set_battery(edit self, at: Size, condition: Condition) -> List<Incident> {
   claim reports_quarantines(old self, self, result)
+  claim has_no_abandonment(result)
 
   was_quarantined = @lockers[at].is_quarantined()
   ended = @lockers[at].set_battery(condition)
@@ -283,7 +318,9 @@ pub fn Cabinet.set_battery(edit self, at: Size, condition: Condition) -> List<In
 }
 
 pub fn Cabinet.tamper(edit self, at: Size, tampering: Tampering) -> List<Incident> {
-  claim if succeeds { reports_quarantines(old self, self, result) }
+  claim if succeeds {
+    reports_quarantines(old self, self, result) and has_no_abandonment(result)
+  }
 
   @check_exists(at)
   ended = @lockers[at].tamper(tampering) else return []
@@ -294,6 +331,7 @@ pub fn Cabinet.tamper(edit self, at: Size, tampering: Tampering) -> List<Inciden
 fn Cabinet.reroute(edit self, visit: Visit) -> List<Incident> {
   proved require @visited_by(visit.rider) is none
   claim reports_quarantines(old self, self, result)
+  claim has_no_abandonment(result)
 
   match visit.step {
     :deposit(km) => {

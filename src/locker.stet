@@ -64,6 +64,24 @@ pub spec fn trip_of(visit: Visit) -> Km? {
   }
 }
 
+// Whether the rider here has yet to put their battery in, or to take one out.
+pub spec fn is_unfinished(locker: Locker) -> Bool {
+  visit = locker.visit else return false
+  match visit.step {
+    :deposit(_) => locker.battery is none
+    :collect(_) | :take_back => true
+    :close => false
+  }
+}
+
+// The locker's visit after this many seconds in which nobody does anything.
+pub spec fn visit_after(locker: Locker, seconds: Int) -> Visit? {
+  visit = try locker.visit
+  if seconds <= 0 { return visit }
+  if visit.seconds_left <= seconds { return none }
+  Visit { ..visit, seconds_left: visit.seconds_left - seconds }
+}
+
 // The door is latched, the charger works, and the battery is undamaged and under 45 °C.
 pub spec fn is_safe_to_charge(locker: Locker) -> Bool {
   locker.visit is none

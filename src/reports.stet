@@ -36,6 +36,10 @@ pub spec fn times_quarantined(incidents: [Incident], at: Int, id: Int) -> Int {
   incidents.count(each => each is :quarantined(locker, pack, _) and locker == at and pack == id)
 }
 
+pub spec fn times_abandoned(incidents: [Incident], at: Int, name: Name) -> Int {
+  incidents.count(each => each is :abandoned(left) and left.locker == at and left.rider == name)
+}
+
 pub fn Reports.new() -> Reports { Reports {} }
 
 pub fn Reports.visit_tables(edit self, edit visitor: Visitor) { @latest.visit(edit visitor) }

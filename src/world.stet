@@ -4,12 +4,15 @@ part journeys
 
 import shared_state { SharedState, Table, Visitor }
 import ./battery { Battery, BatteryId, Condition, Km }
-import ./cabinet { Cabinet, LockerCount, is_swapping, makes_best_offers, new_quarantines }
+import ./cabinet {
+  Cabinet, LockerCount, departures, is_swapping, makes_best_offers, new_quarantines,
+}
 import ./locker {
-  Tampering, Visit, has_same_custody, is_for_trip, is_safe_to_charge, keeps_quarantine,
+  Tampering, Visit, has_same_custody, is_for_trip, is_safe_to_charge, is_unfinished, visit_after,
+  keeps_quarantine,
 }
 import ./refusal { Refusal }
-import ./reports { Reports, times_quarantined }
+import ./reports { Reports, times_abandoned, times_quarantined }
 import ./rider { Name, Rider }
 
 const max_riders = 100_000
@@ -89,6 +92,7 @@ pub type World {
   }
   // Each quarantine is reported once, as it begins, and no other is.
   claim every method { reports_quarantines(old self, self) }
+  claim every method except [advance, close] { reports_no_abandonment(old self, self) }
   // Riding, cooling and changing hands never hide a battery's damage.
   claim every method except [tamper] {
     every id: Int {
@@ -104,6 +108,27 @@ spec fn reports_quarantines(before: World, after: World) -> Bool {
           + new_quarantines(before.cabinet, after.cabinet, at, id)
     }
   }
+}
+
+// Those who have left a locker are each reported once for abandoning it, and nobody else is.
+spec fn reports_departures(before: World, after: World) -> Bool {
+  every at: Int {
+    every name: Name {
+      new_abandonments(before, after, at, name)
+        == departures(before.cabinet, after.cabinet, at, name)
+    }
+  }
+}
+
+spec fn reports_no_abandonment(before: World, after: World) -> Bool {
+  every at: Int {
+    every name: Name { new_abandonments(before, after, at, name) == 0 }
+  }
+}
+
+spec fn new_abandonments(before: World, after: World, at: Int, name: Name) -> Int {
+  times_abandoned(after.reports.history, at, name)
+    - times_abandoned(before.reports.history, at, name)
 }
 
 pub spec fn is_damaged(world: World, id: Int) -> Bool {
@@ -240,6 +265,13 @@ pub fn World.remove(edit self, name: Name, at: Size) {
 }
 
 pub fn World.close(edit self, name: Name, at: Size) {
+  // Closing a door abandons the swap only if the rider hasn't done the step.
+  claim if succeeds and is_unfinished((old @cabinet.lockers)[at]) {
+    new_abandonments(old self, self, at, name) == 1 and reports_departures(old self, self)
+  } else {
+    reports_no_abandonment(old self, self)
+  }
+
   @check_joined(name)
   @reports.add(@now, @cabinet.close(name, at))
 }
@@ -258,6 +290,13 @@ pub fn World.advance(edit self, seconds: Seconds) {
     every each in @cabinet.lockers { each.visit is none }
   }
 
+  // Each visit ends just when its time is up, and is then reported once.
+  claim every at, before in old @cabinet.lockers {
+    @cabinet.lockers[at].visit == visit_after(before, seconds)
+  }
+
+  claim reports_departures(old self, self)
+
   // A battery that's still hot, or still behind an unlatched door, hasn't been charged.
   claim every at, after in @cabinet.lockers {
     if not is_safe_to_charge(after) {
@@ -271,6 +310,10 @@ pub fn World.advance(edit self, seconds: Seconds) {
     }
 
     invariant reports_quarantines(old self, self)
+    invariant reports_departures(old self, self)
+    invariant every at, before in old @cabinet.lockers {
+      @cabinet.lockers[at].visit == visit_after(before, elapsed)
+    }
 
     @now += 1
     @reports.add(@now, @cabinet.tick())
