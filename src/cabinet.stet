@@ -73,6 +73,13 @@ spec fn reports_quarantines(before: Cabinet, after: Cabinet, incidents: [Inciden
   }
 }
 
+// Every visit is as it was, unless it's at this locker.
+pub spec fn keeps_other_visits(before: Cabinet, after: Cabinet, at: Int?) -> Bool {
+  every other, was in before.lockers {
+    if was.visit is some(visit) and at != other { after.lockers.get(other)?.visit == visit }
+  }
+}
+
 // One if this rider was at this locker and no longer is, and otherwise none.
 pub spec fn departures(before: Cabinet, after: Cabinet, at: Int, name: Name) -> Int {
   was = before.lockers.get(at) else return 0
@@ -204,6 +211,11 @@ pub fn Cabinet.close(edit self, name: Name, at: Size) -> List<Incident> {
     }
   }
 
+  claim keeps_other_visits(old self, self, at)
+  claim if succeeds and @lockers[at].visit is some(visit) {
+    visit.rider == name and visit.step is :take_back
+  }
+
   // A rider who has handed their battery in is offered a replacement, if there is one.
   claim if succeeds
       and (old @lockers)[at].visit?.step is some(:deposit(km))
@@ -257,6 +269,7 @@ fn Cabinet.offer_or_give_back(edit self, name: Name, km: Km) -> List<Incident> {
   proved require @visited_by(name) is none
   claim reports_quarantines(old self, self, result)
   claim has_no_abandonment(result)
+  claim keeps_other_visits(old self, self, none)
 
   replacement = @replacement(km) else {
     @give_back(name)
@@ -309,6 +322,8 @@ pub fn Cabinet.tick(edit self) -> List<Incident> {
 pub fn Cabinet.set_battery(edit self, at: Size, condition: Condition) -> List<Incident> {
   claim reports_quarantines(old self, self, result)
   claim has_no_abandonment(result)
+  claim keeps_other_visits(old self, self, at)
+  claim if (old @lockers)[at].visit is some(visit) { (@lockers[at].visit else visit) == visit }
 
   was_quarantined = @lockers[at].is_quarantined()
   ended = @lockers[at].set_battery(condition)
@@ -322,6 +337,9 @@ pub fn Cabinet.tamper(edit self, at: Size, tampering: Tampering) -> List<Inciden
     reports_quarantines(old self, self, result) and has_no_abandonment(result)
   }
 
+  claim keeps_other_visits(old self, self, if tampering is :jam { at } else { none })
+  claim if (old @lockers).get(at)?.visit is some(visit) { (@lockers[at].visit else visit) == visit }
+
   @check_exists(at)
   ended = @lockers[at].tamper(tampering) else return []
   @reroute(ended)
@@ -332,6 +350,7 @@ fn Cabinet.reroute(edit self, visit: Visit) -> List<Incident> {
   proved require @visited_by(visit.rider) is none
   claim reports_quarantines(old self, self, result)
   claim has_no_abandonment(result)
+  claim keeps_other_visits(old self, self, none)
 
   match visit.step {
     :deposit(km) => {

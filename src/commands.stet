@@ -1,6 +1,7 @@
 // Carries out a request on the world. Nothing here waits.
 import ./battery { Km }
 import ./cabinet { is_swapping }
+import ./locker { Visit, visit_after }
 import ./protocol { Action, Request }
 import ./replies
 import ./rider { Name }
@@ -40,6 +41,21 @@ pub fn run(edit world: World, request: Request) -> Text {
     }
   }
 
+  // **Visits.** Nobody else's request ends a rider's visit or changes its time, unless it moves the
+  // clock or breaks something in that locker. They only get more time there to take their own back.
+  claim every at, before in old world.cabinet.lockers {
+    if before.visit is some(visit) {
+      after = world.cabinet.lockers[at].visit
+      match request {
+        :act(name, action) if name == visit.rider => is_own_doing(visit, action, after)
+        :advance(seconds) => after == visit_after(before, seconds)
+        :set(id, _) if before.battery?.id == id => after == visit or after is none
+        :tamper(locker, :jam) if locker == at => after == visit or after is none
+        else => after == visit
+      }
+    }
+  }
+
   match request {
     :act(name, action) => {
       act(edit world, name, action)
@@ -64,7 +80,20 @@ pub fn run(edit world: World, request: Request) -> Text {
   }
 }
 
+spec fn is_own_doing(before: Visit, action: Action, after: Visit?) -> Bool {
+  visit = after else return action is :cancel | :close(_)
+  is_giving_back = visit.step is :take_back and action is :cancel | :close(_)
+  visit.rider == before.rider and (visit.seconds_left == before.seconds_left or is_giving_back)
+}
+
 fn act(edit world: World, name: Name, action: Action) {
+  claim every at, before in old world.cabinet.lockers {
+    if before.visit is some(visit) {
+      after = world.cabinet.lockers[at].visit
+      if name == visit.rider { is_own_doing(visit, action, after) } else { after == visit }
+    }
+  }
+
   match action {
     :join => world.join(name)
     :ride(km) => world.ride(name, km)

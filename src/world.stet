@@ -8,8 +8,8 @@ import ./cabinet {
   Cabinet, LockerCount, departures, is_swapping, makes_best_offers, new_quarantines,
 }
 import ./locker {
-  Tampering, Visit, has_same_custody, is_for_trip, is_safe_to_charge, is_unfinished, visit_after,
-  keeps_quarantine,
+  Tampering, Visit, given_back, has_same_custody, is_for_trip, is_safe_to_charge, is_unfinished,
+  visit_after, keeps_quarantine,
 }
 import ./refusal { Refusal }
 import ./reports { Reports, times_abandoned, times_quarantined }
@@ -277,6 +277,10 @@ pub fn World.close(edit self, name: Name, at: Size) {
 }
 
 pub fn World.cancel(edit self, name: Name) {
+  claim every at, before in old @cabinet.lockers {
+    @cabinet.lockers[at] == if succeeds { given_back(before, name) } else { before }
+  }
+
   @check_joined(name)
   @reports.add(@now, @cabinet.cancel(name))
 }
