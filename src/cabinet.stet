@@ -73,6 +73,18 @@ spec fn reports_quarantines(before: Cabinet, after: Cabinet, incidents: [Inciden
   }
 }
 
+// A swap goes on at some locker, or else there's none to go to and it's reported as failed.
+pub spec fn goes_on_or_fails(visit: Visit, after: Cabinet, incidents: [Incident]) -> Bool {
+  has_failed = incidents.last() == :failed(visit.rider)
+  match visit.step {
+    :deposit(km) => is_swapping(after, visit.rider, km)
+      or (has_failed and after.lockers.all(each => not each.is_vacant()))
+    :collect(km) => is_swapping(after, visit.rider, km)
+      or (has_failed and after.lockers.all(each => not each.can_offer(km)))
+    :take_back | :close => true
+  }
+}
+
 // Every visit is as it was, unless it's at this locker.
 pub spec fn keeps_other_visits(before: Cabinet, after: Cabinet, at: Int?) -> Bool {
   every other, was in before.lockers {
@@ -216,6 +228,12 @@ pub fn Cabinet.close(edit self, name: Name, at: Size) -> List<Incident> {
     visit.rider == name and visit.step is :take_back
   }
 
+  claim if succeeds
+      and (old @lockers)[at].visit?.step is some(:deposit(km))
+      and (old @lockers)[at].battery is not none {
+    goes_on_or_fails(Visit { rider: name, step: :collect(km) }, self, result)
+  }
+
   // A rider who has handed their battery in is offered a replacement, if there is one.
   claim if succeeds
       and (old @lockers)[at].visit?.step is some(:deposit(km))
@@ -270,6 +288,7 @@ fn Cabinet.offer_or_give_back(edit self, name: Name, km: Km) -> List<Incident> {
   claim reports_quarantines(old self, self, result)
   claim has_no_abandonment(result)
   claim keeps_other_visits(old self, self, none)
+  claim goes_on_or_fails(Visit { rider: name, step: :collect(km) }, self, result)
 
   replacement = @replacement(km) else {
     @give_back(name)
@@ -324,6 +343,7 @@ pub fn Cabinet.set_battery(edit self, at: Size, condition: Condition) -> List<In
   claim has_no_abandonment(result)
   claim keeps_other_visits(old self, self, at)
   claim if (old @lockers)[at].visit is some(visit) { (@lockers[at].visit else visit) == visit }
+  claim if (old @lockers)[at].visit is some(visit) { goes_on_or_fails(visit, self, result) }
 
   was_quarantined = @lockers[at].is_quarantined()
   ended = @lockers[at].set_battery(condition)
@@ -339,6 +359,9 @@ pub fn Cabinet.tamper(edit self, at: Size, tampering: Tampering) -> List<Inciden
 
   claim keeps_other_visits(old self, self, if tampering is :jam { at } else { none })
   claim if (old @lockers).get(at)?.visit is some(visit) { (@lockers[at].visit else visit) == visit }
+  claim if succeeds and (old @lockers)[at].visit is some(visit) {
+    goes_on_or_fails(visit, self, result)
+  }
 
   @check_exists(at)
   ended = @lockers[at].tamper(tampering) else return []
@@ -351,6 +374,7 @@ fn Cabinet.reroute(edit self, visit: Visit) -> List<Incident> {
   claim reports_quarantines(old self, self, result)
   claim has_no_abandonment(result)
   claim keeps_other_visits(old self, self, none)
+  claim goes_on_or_fails(visit, self, result)
 
   match visit.step {
     :deposit(km) => {

@@ -5,7 +5,8 @@ part journeys
 import shared_state { SharedState, Table, Visitor }
 import ./battery { Battery, BatteryId, Condition, Km }
 import ./cabinet {
-  Cabinet, LockerCount, departures, is_swapping, makes_best_offers, new_quarantines,
+  Cabinet, LockerCount, departures, goes_on_or_fails, is_swapping, makes_best_offers,
+  new_quarantines,
 }
 import ./locker {
   Tampering, Visit, given_back, has_same_custody, is_for_trip, is_safe_to_charge, is_unfinished,
@@ -129,6 +130,16 @@ spec fn reports_no_abandonment(before: World, after: World) -> Bool {
 spec fn new_abandonments(before: World, after: World, at: Int, name: Name) -> Int {
   times_abandoned(after.reports.history, at, name)
     - times_abandoned(before.reports.history, at, name)
+}
+
+// **Rerouting.** A fault never ends a swap while there's another locker for it, or without a
+// report.
+spec fn drops_no_swap(before: World, after: World) -> Bool {
+  history = after.reports.history
+  reported = history[min(before.reports.history.size, history.size)..]
+  every each in before.cabinet.lockers {
+    if each.visit is some(visit) { goes_on_or_fails(visit, after.cabinet, reported) }
+  }
 }
 
 pub spec fn is_damaged(world: World, id: Int) -> Bool {
@@ -327,6 +338,7 @@ pub fn World.advance(edit self, seconds: Seconds) {
 // ## What a test can do
 
 pub fn World.set_battery(edit self, id: BatteryId, condition: Condition) {
+  claim drops_no_swap(old self, self)
   claim every at, before in old @cabinet.lockers {
     after = @cabinet.lockers[at]
     if before.battery?.id != id {
@@ -347,6 +359,7 @@ pub fn World.set_battery(edit self, id: BatteryId, condition: Condition) {
 }
 
 pub fn World.tamper(edit self, at: Size, tampering: Tampering) {
+  claim drops_no_swap(old self, self)
   claim every other, before in old @cabinet.lockers {
     if other != at or tampering is not :repair { keeps_quarantine(before, @cabinet.lockers[other]) }
   }
