@@ -207,6 +207,13 @@ pub fn Cabinet.insert(edit self, name: Name, at: Size, pack: Battery) {
 
 // The rider's own battery is held in `deposited_at`. If they take another, it becomes stock.
 pub fn Cabinet.remove(edit self, name: Name, at: Size, deposited_at: Size) -> Battery {
+  proved require @lockers.get(deposited_at)?.held_for == name
+  proved require every each in @lockers {
+    if each.is_visited_by(name) { each.battery is not none }
+  }
+
+  claim never panics
+
   @check_exists(at)
   pack = @lockers[at].remove(name)
   @lockers[deposited_at].end_hold()
@@ -260,6 +267,9 @@ pub fn Cabinet.close(edit self, name: Name, at: Size) -> List<Incident> {
 pub fn Cabinet.cancel(edit self, name: Name) -> List<Incident> {
   claim reports_quarantines(old self, self, result)
   claim has_no_abandonment(result)
+  claim if (old @lockers).all(each => each.held_for != name or each.battery?.damage is none) {
+    result.is_empty()
+  }
 
   visited = @visited_by(name)
   @give_back(name)
@@ -339,6 +349,8 @@ pub fn Cabinet.tick(edit self) -> List<Incident> {
 }
 
 pub fn Cabinet.set_battery(edit self, at: Size, condition: Condition) -> List<Incident> {
+  proved require @lockers.get(at)?.battery is not none
+  claim never panics
   claim reports_quarantines(old self, self, result)
   claim has_no_abandonment(result)
   claim keeps_other_visits(old self, self, at)
@@ -363,6 +375,15 @@ pub fn Cabinet.tamper(edit self, at: Size, tampering: Tampering) -> List<Inciden
     goes_on_or_fails(visit, self, result)
   }
 
+  claim succeeds == (at < @lockers.size)
+
+  // Only a rider who was at an empty locker is sent to another.
+  claim every other, now in @lockers {
+    if now.visit is some(visit) and now.battery is none and (old @lockers)[other].visit != visit {
+      succeeds and (old @lockers)[at].is_visited_by(visit.rider) and @lockers[at].battery is none
+    }
+  }
+
   @check_exists(at)
   ended = @lockers[at].tamper(tampering) else return []
   @reroute(ended)
@@ -375,6 +396,11 @@ fn Cabinet.reroute(edit self, visit: Visit) -> List<Incident> {
   claim has_no_abandonment(result)
   claim keeps_other_visits(old self, self, none)
   claim goes_on_or_fails(visit, self, result)
+  claim every at, now in @lockers {
+    if now.visit is some(next) and now.battery is none and (old @lockers)[at].visit != next {
+      next.rider == visit.rider and visit.step is :deposit(_)
+    }
+  }
 
   match visit.step {
     :deposit(km) => {

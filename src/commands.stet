@@ -1,9 +1,11 @@
 // Carries out a request on the world. Nothing here waits.
+import shared_state
 import ./battery { Km }
 import ./cabinet { is_swapping }
 import ./locker { Visit, visit_after }
 import ./protocol { Action, Request }
 import ./replies
+import ./reports { Reports }
 import ./rider { Name }
 import ./world { World, is_damaged }
 
@@ -11,6 +13,16 @@ import ./world { World, is_damaged }
 pub fn run(edit world: World, request: Request) -> Text {
   // **Refusals.** A request that's refused changes nothing.
   claim if fails { identical(world, old world) }
+
+  // This leaves out the counters, which overflow at 2^56, and the library's tables and queue.
+  claim never panics except [
+    World.advance,
+    World.join,
+    Reports.add,
+    Reports.page_after,
+    shared_state.Table.put,
+    shared_state.Table.remove,
+  ]
 
   // **Trips.** The trip on record is the one in the rider's latest `swap` that was accepted.
   claim every name: Name {

@@ -74,8 +74,18 @@ pub fn can_take_back(take world: World, name: Name, at: Size) -> Bool {
   claim never panics
 
   returned = world.cabinet.lockers[at].battery?.id
-  world.cancel(name)
+  ask_for_own(edit world, name, at)
   world.open(name, at)
   world.remove(name, at)
   world.rider(name) is :carrying(in_hand, _) and in_hand.id == returned
+}
+
+fn ask_for_own(edit world: World, name: Name, at: Size) {
+  require at < world.cabinet.lockers.size
+  require world.cabinet.lockers[at].held_for == name
+  require world.cabinet.lockers[at].battery is some(pack) and pack.damage is none
+  claim never panics
+
+  prove world.cabinet.lockers.all(each => each.held_for != name or each.battery?.damage is none)
+  world.cancel(name)
 }

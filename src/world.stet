@@ -65,6 +65,15 @@ pub type World {
       @riders.get(name) is some(:deposited(place)) and place == at
     }
   }
+  // A rider is only let into an empty locker with a battery in their hands.
+  claim every each in @cabinet.lockers {
+    if each.visit is some(visit) and each.battery is none {
+      @riders.get(visit.rider) is some(:carrying(_, _))
+    }
+  }
+  claim every name: Name {
+    if @riders.get(name) is some(:carrying(_, as_of)) { as_of <= @now }
+  }
   claim every method { @battery_count >= old @battery_count }
   claim every method except [remove] {
     every at, before in old @cabinet.lockers {
@@ -250,6 +259,8 @@ pub fn World.insert(edit self, name: Name, at: Size) {
 }
 
 pub fn World.remove(edit self, name: Name, at: Size) {
+  claim never panics
+
   // A rider can't take a battery that's held for someone else, or end that hold.
   claim every other, before in old @cabinet.lockers {
     if before.held_for is some(owner) and owner != name {
@@ -270,9 +281,22 @@ pub fn World.remove(edit self, name: Name, at: Size) {
   }
 
   :deposited(deposited_at) = @rider(name) else fail Refusal.hands_full
+  prove deposited_at < @cabinet.lockers.size and @cabinet.lockers[deposited_at].held_for == name
   pack = @cabinet.remove(name, at, deposited_at)
-  @riders.put(name, :carrying(pack, @now))
-  @places.put(pack.id, :rider(name))
+  replace_row(edit @riders, name, :carrying(pack, @now))
+  replace_row(edit @places, pack.id, :rider(name))
+}
+
+// This is `put` for a key that's there already, so the table can't overflow.
+fn replace_row<K: Key + Copy + Owned, V: Copy + Owned>(
+  edit rows: Table<K, V>,
+  key: K,
+  take row: V,
+) {
+  require rows.has(key)
+  claim never panics
+
+  rows.put(key, row)
 }
 
 pub fn World.close(edit self, name: Name, at: Size) {
@@ -338,6 +362,7 @@ pub fn World.advance(edit self, seconds: Seconds) {
 // ## What a test can do
 
 pub fn World.set_battery(edit self, id: BatteryId, condition: Condition) {
+  claim never panics except [Reports.add, Table.put, Table.remove]
   claim drops_no_swap(old self, self)
   claim every at, before in old @cabinet.lockers {
     after = @cabinet.lockers[at]
@@ -359,6 +384,7 @@ pub fn World.set_battery(edit self, id: BatteryId, condition: Condition) {
 }
 
 pub fn World.tamper(edit self, at: Size, tampering: Tampering) {
+  claim succeeds == (at < @cabinet.lockers.size)
   claim drops_no_swap(old self, self)
   claim every other, before in old @cabinet.lockers {
     if other != at or tampering is not :repair { keeps_quarantine(before, @cabinet.lockers[other]) }
