@@ -38,86 +38,8 @@ pub type Cabinet { pub readonly lockers: List<Locker> }
       }
     }
   }
+  // **Choice.** Each new offer is of the least charged battery that fits.
   claim every method { makes_best_offers(old self, self) }
-
-// No other battery that could be offered has less charge, or the same in a lower locker.
-spec fn is_best_for(cabinet: Cabinet, chosen: Int, km: Km) -> Bool {
-  cabinet.lockers.get(chosen)?.battery is some(picked) and every at, other in cabinet.lockers {
-    if other.can_offer(km) and other.battery is some(pack) {
-      picked.charge < pack.charge or (picked.charge == pack.charge and chosen <= at)
-    }
-  }
-}
-
-// **Choice.** Any locker that has just been unlatched to offer its battery was the best choice.
-pub spec fn makes_best_offers(before: Cabinet, after: Cabinet) -> Bool {
-  every at, each in after.lockers {
-    if each.visit?.step is some(:collect(km)) and before.lockers.get(at)?.visit is none {
-      is_best_for(after, at, km)
-    }
-  }
-}
-
-// One if this battery has just been quarantined in this locker, and otherwise none.
-pub spec fn new_quarantines(before: Cabinet, after: Cabinet, at: Int, id: Int) -> Int {
-  was = before.lockers.get(at) else return 0
-  now = after.lockers.get(at) else return 0
-  if now.is_quarantined() and not was.is_quarantined() and now.battery?.id == id { 1 } else { 0 }
-}
-
-spec fn reports_quarantines(before: Cabinet, after: Cabinet, incidents: [Incident]) -> Bool {
-  every at: Int {
-    every id: Int {
-      times_quarantined(incidents, at, id) == new_quarantines(before, after, at, id)
-    }
-  }
-}
-
-// A swap goes on at some locker, or else there's none to go to and it's reported as failed.
-pub spec fn goes_on_or_fails(visit: Visit, after: Cabinet, incidents: [Incident]) -> Bool {
-  has_failed = incidents.last() == :failed(visit.rider)
-  match visit.step {
-    :deposit(km) => is_swapping(after, visit.rider, km)
-      or (has_failed and after.lockers.all(each => not each.is_vacant()))
-    :collect(km) => is_swapping(after, visit.rider, km)
-      or (has_failed and after.lockers.all(each => not each.can_offer(km)))
-    :take_back | :close => true
-  }
-}
-
-// Every visit is as it was, unless it's at this locker.
-pub spec fn keeps_other_visits(before: Cabinet, after: Cabinet, at: Int?) -> Bool {
-  every other, was in before.lockers {
-    if was.visit is some(visit) and at != other { after.lockers.get(other)?.visit == visit }
-  }
-}
-
-// One if this rider was at this locker and no longer is, and otherwise none.
-pub spec fn departures(before: Cabinet, after: Cabinet, at: Int, name: Name) -> Int {
-  was = before.lockers.get(at) else return 0
-  now = after.lockers.get(at) else return 0
-  if was.is_visited_by(name) and not now.is_visited_by(name) { 1 } else { 0 }
-}
-
-// Those who have left a locker are each reported once for abandoning it, and nobody else is.
-spec fn reports_departures(before: Cabinet, after: Cabinet, incidents: [Incident]) -> Bool {
-  every at: Int {
-    every name: Name {
-      times_abandoned(incidents, at, name) == departures(before, after, at, name)
-    }
-  }
-}
-
-spec fn has_no_abandonment(incidents: [Incident]) -> Bool {
-  every at: Int {
-    every name: Name { times_abandoned(incidents, at, name) == 0 }
-  }
-}
-
-// Whether this rider is waiting to hand in or collect a battery, for a trip of this length.
-pub spec fn is_swapping(cabinet: Cabinet, name: Name, km: Km) -> Bool {
-  any each in cabinet.lockers { is_for_trip(each, name, km) }
-}
 
 // The first lockers hold full batteries, which are numbered from 1.
 pub fn Cabinet.new(lockers: LockerCount, batteries: Size) -> Cabinet {
@@ -429,4 +351,85 @@ fn Cabinet.quarantine_report(self, at: Size) -> List<Incident> {
 fn Cabinet.abandoned(self, at: Size, visit: Visit, how: How) -> Incident {
   Visit { rider, step, .. } = visit
   :abandoned(Abandonment { rider, locker: at, step, how, held: @holding_for(rider) })
+}
+
+// ## Terms for the claims
+
+// No other battery that could be offered has less charge, or the same in a lower locker.
+spec fn is_best_for(cabinet: Cabinet, chosen: Int, km: Km) -> Bool {
+  cabinet.lockers.get(chosen)?.battery is some(picked) and every at, other in cabinet.lockers {
+    if other.can_offer(km) and other.battery is some(pack) {
+      picked.charge < pack.charge or (picked.charge == pack.charge and chosen <= at)
+    }
+  }
+}
+
+// Any locker that has just been unlatched to offer its battery was the best choice.
+pub spec fn makes_best_offers(before: Cabinet, after: Cabinet) -> Bool {
+  every at, each in after.lockers {
+    if each.visit?.step is some(:collect(km)) and before.lockers.get(at)?.visit is none {
+      is_best_for(after, at, km)
+    }
+  }
+}
+
+// One if this battery has just been quarantined in this locker, and otherwise none.
+pub spec fn new_quarantines(before: Cabinet, after: Cabinet, at: Int, id: Int) -> Int {
+  was = before.lockers.get(at) else return 0
+  now = after.lockers.get(at) else return 0
+  if now.is_quarantined() and not was.is_quarantined() and now.battery?.id == id { 1 } else { 0 }
+}
+
+spec fn reports_quarantines(before: Cabinet, after: Cabinet, incidents: [Incident]) -> Bool {
+  every at: Int {
+    every id: Int {
+      times_quarantined(incidents, at, id) == new_quarantines(before, after, at, id)
+    }
+  }
+}
+
+// A swap goes on at some locker, or else there's none to go to and it's reported as failed.
+pub spec fn goes_on_or_fails(visit: Visit, after: Cabinet, incidents: [Incident]) -> Bool {
+  has_failed = incidents.last() == :failed(visit.rider)
+  match visit.step {
+    :deposit(km) => is_swapping(after, visit.rider, km)
+      or (has_failed and after.lockers.all(each => not each.is_vacant()))
+    :collect(km) => is_swapping(after, visit.rider, km)
+      or (has_failed and after.lockers.all(each => not each.can_offer(km)))
+    :take_back | :close => true
+  }
+}
+
+// Every visit is as it was, unless it's at this locker.
+pub spec fn keeps_other_visits(before: Cabinet, after: Cabinet, at: Int?) -> Bool {
+  every other, was in before.lockers {
+    if was.visit is some(visit) and at != other { after.lockers.get(other)?.visit == visit }
+  }
+}
+
+// One if this rider was at this locker and no longer is, and otherwise none.
+pub spec fn departures(before: Cabinet, after: Cabinet, at: Int, name: Name) -> Int {
+  was = before.lockers.get(at) else return 0
+  now = after.lockers.get(at) else return 0
+  if was.is_visited_by(name) and not now.is_visited_by(name) { 1 } else { 0 }
+}
+
+// Those who have left a locker are each reported once for abandoning it, and nobody else is.
+spec fn reports_departures(before: Cabinet, after: Cabinet, incidents: [Incident]) -> Bool {
+  every at: Int {
+    every name: Name {
+      times_abandoned(incidents, at, name) == departures(before, after, at, name)
+    }
+  }
+}
+
+spec fn has_no_abandonment(incidents: [Incident]) -> Bool {
+  every at: Int {
+    every name: Name { times_abandoned(incidents, at, name) == 0 }
+  }
+}
+
+// Whether this rider is waiting to hand in or collect a battery, for a trip of this length.
+pub spec fn is_swapping(cabinet: Cabinet, name: Name, km: Km) -> Bool {
+  any each in cabinet.lockers { is_for_trip(each, name, km) }
 }

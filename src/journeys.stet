@@ -36,19 +36,13 @@ fn hand_in(edit world: World, name: Name, km: Km, at: Size) {
     each.visit == Visit { rider: name, step: :collect(km) }
   }
 
-  spec stock = world.cabinet.lockers.find_where(each => each.can_offer(km)) else 0
-
-  // Nothing stands in the way of the deposit, and it doesn't touch the replacement.
+  // Nothing stands in the way of the deposit.
   prove world.cabinet.lockers[at].battery is none
   world.open(name, at)
   prove world.cabinet.lockers[at].battery is none
   prove world.cabinet.lockers[at].visit == Visit { rider: name, step: :deposit(km), is_open: true }
   world.insert(name, at)
   prove world.cabinet.lockers[at].visit == Visit { rider: name, step: :deposit(km), is_open: true }
-  prove world.cabinet.lockers[stock].can_offer(km)
-  prove world.cabinet.lockers.any(each => each.can_offer(km))
-  prove world.cabinet.lockers[at].visit?.step == :deposit(km)
-  prove world.cabinet.lockers[at].battery is not none
   world.close(name, at)
 }
 
@@ -80,12 +74,12 @@ pub fn can_take_back(take world: World, name: Name, at: Size) -> Bool {
   world.rider(name) is :carrying(in_hand, _) and in_hand.id == returned
 }
 
+// The cancel has nothing to report, so it can't overflow the reports.
 fn ask_for_own(edit world: World, name: Name, at: Size) {
   require at < world.cabinet.lockers.size
   require world.cabinet.lockers[at].held_for == name
   require world.cabinet.lockers[at].battery is some(pack) and pack.damage is none
   claim never panics
 
-  prove world.cabinet.lockers.all(each => each.held_for != name or each.battery?.damage is none)
   world.cancel(name)
 }

@@ -80,6 +80,7 @@ pub type World {
       if before.held_for is not none { has_same_custody(before, @cabinet.lockers[at]) }
     }
   }
+  // These pass the cabinet's own claims on to the world's callers.
   claim every method { @cabinet.lockers.size == (old @cabinet.lockers).size }
   claim every method except [start_swap] {
     every name: Name {
@@ -102,6 +103,7 @@ pub type World {
   }
   // Each quarantine is reported once, as it begins, and no other is.
   claim every method { reports_quarantines(old self, self) }
+  // Only time or a closing door abandons a swap.
   claim every method except [advance, close] { reports_no_abandonment(old self, self) }
   // Riding, cooling and changing hands never hide a battery's damage.
   claim every method except [tamper] {
@@ -109,55 +111,6 @@ pub type World {
       if is_damaged(old self, id) { is_damaged(self, id) }
     }
   }
-
-spec fn reports_quarantines(before: World, after: World) -> Bool {
-  every at: Int {
-    every id: Int {
-      times_quarantined(after.reports.history, at, id)
-        == times_quarantined(before.reports.history, at, id)
-          + new_quarantines(before.cabinet, after.cabinet, at, id)
-    }
-  }
-}
-
-// Those who have left a locker are each reported once for abandoning it, and nobody else is.
-spec fn reports_departures(before: World, after: World) -> Bool {
-  every at: Int {
-    every name: Name {
-      new_abandonments(before, after, at, name)
-        == departures(before.cabinet, after.cabinet, at, name)
-    }
-  }
-}
-
-spec fn reports_no_abandonment(before: World, after: World) -> Bool {
-  every at: Int {
-    every name: Name { new_abandonments(before, after, at, name) == 0 }
-  }
-}
-
-spec fn new_abandonments(before: World, after: World, at: Int, name: Name) -> Int {
-  times_abandoned(after.reports.history, at, name)
-    - times_abandoned(before.reports.history, at, name)
-}
-
-// **Rerouting.** A fault never ends a swap while there's another locker for it, or without a
-// report.
-spec fn drops_no_swap(before: World, after: World) -> Bool {
-  history = after.reports.history
-  reported = history[min(before.reports.history.size, history.size)..]
-  every each in before.cabinet.lockers {
-    if each.visit is some(visit) { goes_on_or_fails(visit, after.cabinet, reported) }
-  }
-}
-
-pub spec fn is_damaged(world: World, id: Int) -> Bool {
-  place = world.places.get(id) else return false
-  match place {
-    :locker(at) => world.cabinet.lockers.get(at)?.battery is some(pack) and pack.damage is not none
-    :rider(name) => world.riders.get(name) is some(:carrying(pack, _)) and pack.damage is not none
-  }
-}
 
 pub fn World.new(lockers: LockerCount, batteries: Size) -> World {
   require batteries <= lockers
@@ -397,4 +350,55 @@ pub fn World.tamper(edit self, at: Size, tampering: Tampering) {
   }
 
   @reports.add(@now, @cabinet.tamper(at, tampering))
+}
+
+// ## Terms for the claims
+
+spec fn reports_quarantines(before: World, after: World) -> Bool {
+  every at: Int {
+    every id: Int {
+      times_quarantined(after.reports.history, at, id)
+        == times_quarantined(before.reports.history, at, id)
+          + new_quarantines(before.cabinet, after.cabinet, at, id)
+    }
+  }
+}
+
+// Those who have left a locker are each reported once for abandoning it, and nobody else is.
+spec fn reports_departures(before: World, after: World) -> Bool {
+  every at: Int {
+    every name: Name {
+      new_abandonments(before, after, at, name)
+        == departures(before.cabinet, after.cabinet, at, name)
+    }
+  }
+}
+
+spec fn reports_no_abandonment(before: World, after: World) -> Bool {
+  every at: Int {
+    every name: Name { new_abandonments(before, after, at, name) == 0 }
+  }
+}
+
+spec fn new_abandonments(before: World, after: World, at: Int, name: Name) -> Int {
+  times_abandoned(after.reports.history, at, name)
+    - times_abandoned(before.reports.history, at, name)
+}
+
+// **Rerouting.** A fault never ends a swap while there's another locker for it, or without a
+// report.
+spec fn drops_no_swap(before: World, after: World) -> Bool {
+  history = after.reports.history
+  reported = history[min(before.reports.history.size, history.size)..]
+  every each in before.cabinet.lockers {
+    if each.visit is some(visit) { goes_on_or_fails(visit, after.cabinet, reported) }
+  }
+}
+
+pub spec fn is_damaged(world: World, id: Int) -> Bool {
+  place = world.places.get(id) else return false
+  match place {
+    :locker(at) => world.cabinet.lockers.get(at)?.battery is some(pack) and pack.damage is not none
+    :rider(name) => world.riders.get(name) is some(:carrying(pack, _)) and pack.damage is not none
+  }
 }
