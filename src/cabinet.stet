@@ -38,6 +38,14 @@ pub type Cabinet { pub readonly lockers: List<Locker> }
       }
     }
   }
+  // Only a new swap or a jam sends a rider to an empty locker.
+  claim every method except [start_swap, remove, reroute, tamper] {
+    every at, now in @lockers {
+      if now.visit is some(visit) and now.battery is none {
+        (old @lockers)[at].is_visited_by(visit.rider)
+      }
+    }
+  }
   // **Choice.** Each new offer is of the least charged battery that fits.
   claim every method { makes_best_offers(old self, self) }
 
@@ -241,6 +249,10 @@ pub fn Cabinet.tick(edit self) -> List<Incident> {
     if each.visit is some(visit) {
       (old @lockers)[at].visit?.seconds_left == visit.seconds_left + 1
     }
+  }
+
+  claim every at, before in old @lockers {
+    if is_safe_to_charge(before) { is_safe_to_charge(@lockers[at]) }
   }
 
   // **Charging.** A battery gains 1 kW until it's full if that's safe, and otherwise nothing.

@@ -303,12 +303,31 @@ pub fn World.advance(edit self, seconds: Seconds) {
 
     invariant reports_quarantines(old self, self)
     invariant reports_departures(old self, self)
+    invariant every id: Int {
+      if is_damaged(old self, id) { is_damaged(self, id) }
+    }
+
     invariant every at, before in old @cabinet.lockers {
       @cabinet.lockers[at].visit == visit_after(before, elapsed)
     }
 
+    // Charging never makes a battery unsafe to charge, so one that isn't safe never was.
+    invariant every at, after in @cabinet.lockers {
+      if not is_safe_to_charge(after) {
+        after.battery?.charge == (old @cabinet.lockers)[at].battery?.charge
+      }
+    }
+
+    spec last = self
     @now += 1
     @reports.add(@now, @cabinet.tick())
+
+    // A quarantine lasts, so one that begins in this second hasn't been reported already.
+    prove reports_quarantines(last, self)
+    prove every at, before in old @cabinet.lockers {
+      keeps_quarantine(before, last.cabinet.lockers[at])
+        and keeps_quarantine(last.cabinet.lockers[at], @cabinet.lockers[at])
+    }
   }
 }
 
@@ -347,6 +366,13 @@ pub fn World.tamper(edit self, at: Size, tampering: Tampering) {
     if is_damaged(old self, id) and not is_damaged(self, id) {
       tampering is :repair and @cabinet.lockers.get(at)?.battery?.id == id
     }
+  }
+
+  // A rider who's sent on from an empty locker still has their battery.
+  prove if @cabinet.lockers.get(at) is some(each)
+      and each.battery is none
+      and each.visit is some(visit) {
+    @riders.get(visit.rider) is some(:carrying(_, _))
   }
 
   @reports.add(@now, @cabinet.tamper(at, tampering))
