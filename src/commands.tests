@@ -489,6 +489,23 @@ fn check_quarantine_reports(before: [Text], after: [Text], reported: Str) {
   expect reported.count(" kind=quarantined ") == begun
 }
 
+// A swap has failed if it ends without a replacement, and its rider didn't cancel or abandon it.
+fn check_failure_reports(request: Str, before: [Text], after: [Text], reported: Str) {
+  var failures = 0
+  for at, name in names {
+    if after[at] != before[at]
+        and field(before[at], "step") is "deposit" | "collect"
+        and field(after[at], "step") is "none" | "take_back"
+        and request != "cancel {name}"
+        and not reported.contains(" kind=abandoned rider={name} ") {
+      failures += 1
+      expect reported.contains(" kind=failed rider={name}")
+    }
+  }
+
+  expect reported.count(" kind=failed ") == failures
+}
+
 fn check_walking_away(current: World, statuses: [Text], last_report: Int) {
   var trial = copy current
   trial.play(["advance 60"])
@@ -537,6 +554,7 @@ test "the rules hold, whatever riders do and whatever breaks" {
       check_batteries(lockers, statuses)
       check_quarantine(request, lockers_before, lockers)
       check_quarantine_reports(lockers_before, lockers, reported)
+      check_failure_reports(request, statuses_before, statuses, reported)
       check_walking_away(current, statuses, last_report)
     }
   })

@@ -25,6 +25,13 @@ test "the flags set the cabinet's size" {
   })
 }
 
+test "by default there are eight lockers, and six have a battery" {
+  with_server([], () => {
+    lockers = send("app", "lockers")
+    expect lockers.count("state=stock") == 6 and lockers.count("state=empty") == 2
+  })
+}
+
 test "time passes by itself, and advance adds to it" {
   with_server([], () => {
     wait(90.5s)
@@ -49,6 +56,21 @@ test "a swap outlives its connection, and is abandoned in real time" {
     wait(61s)
     expect send("fleet", "reports").ends_with(" locker=1 step=collect how=never_opened held=7")
     expect send("app", "cancel ann").starts_with("ok step=take_back locker=7 ")
+  })
+}
+
+test "the real clock ends a visit after a minute, however busy other callers are" {
+  with_server([], () => {
+    _ = send("ann", "join ann\nswap ann 5\njoin bo")
+    for _ in 0..70 {
+      _ = send("bo", "swap bo 5\ncancel bo\nopen bo 7\nrepair 7\nstatus ann")
+      wait(1s)
+    }
+
+    expect send("ann", "reports").lines() == [
+      "ok count=1",
+      "report=1 time=60 kind=abandoned rider=ann locker=7 step=deposit how=never_opened",
+    ]
   })
 }
 
