@@ -214,7 +214,6 @@ fn Cabinet.give_back(edit self, name: Name) {
   }
 
   for at in 0..@lockers.size {
-    invariant @lockers.size == (old @lockers).size
     invariant every other, before in old @lockers {
       @lockers[other] == if other < at { given_back(before, name) } else { before }
     }
