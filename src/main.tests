@@ -1,6 +1,6 @@
 // These tests run the real main on a simulated network and clock.
 import tasks
-import server/scenarios { checkpoint, close, send_sigterm, wait, write_bytes }
+import server/scenarios { checkpoint, close, main_host, send_sigterm, wait, write_bytes }
 
 with scenarios
 
@@ -71,6 +71,21 @@ test "the real clock ends a visit after a minute, however busy other callers are
       "ok count=1",
       "report=1 time=60 kind=abandoned rider=ann locker=7 step=deposit how=never_opened",
     ]
+  })
+}
+
+// The server can't run for a while, as in a paused container, and the request waits for it.
+fn send_during_stall(stall: Duration, request: Str) -> Text {
+  main_host().pause(stall)
+  write_bytes("app", "{request}\n", stall + 1s).bytes().utf8_lossy().trim_end()
+}
+
+test "a swap that's asked for while the server is stalled still gets its minute" {
+  with_server([], () => {
+    _ = send("app", "join ann")
+    expect send_during_stall(65s, "swap ann 5").starts_with("ok step=deposit locker=7 ")
+    expect send("app", "reports") == "ok count=0"
+    expect send("app", "open ann 7").starts_with("ok step=deposit locker=7 door=open ")
   })
 }
 
