@@ -1,6 +1,8 @@
 // These tests run the real main on a simulated network and clock.
 import tasks
 import server/scenarios { checkpoint, close, main_host, send_sigterm, wait, write_bytes }
+import ./commands
+import ./protocol
 
 with scenarios
 
@@ -86,6 +88,43 @@ test "a swap that's asked for while the server is stalled still gets its minute"
     expect send_during_stall(65s, "swap ann 5").starts_with("ok step=deposit locker=7 ")
     expect send("app", "reports") == "ok count=0"
     expect send("app", "open ann 7").starts_with("ok step=deposit locker=7 door=open ")
+  })
+}
+
+table Probe | request: Str {
+  time      | "advance 0"
+  skip      | "advance 30"
+  swap      | "swap ann 5"
+  open      | "open ann 7"
+  status    | "status ann"
+  drain     | "set B1 charge 0"
+  lockers   | "lockers"
+  reports   | "reports"
+}
+
+type Delay = Int where 0 <= it <= 70
+data Turn { seconds: Delay, is_stalled: Bool, probe: Probe }
+
+test "every request sees all the time that has passed, stalled or not" (turns: [Turn; 6]) {
+  with_server([], () => {
+    started = checkpoint().at
+    _ = send("app", "join ann")
+    var model = World(8, 6), elapsed = 0
+    model.join("ann")
+    for turn in turns {
+      // Each request runs halfway through a second, and the model is moved to that second by hand.
+      elapsed += 1 + turn.seconds
+      model.advance(1 + turn.seconds)
+      delay = Duration.from_ms(started + elapsed * 1_000 + 500 - checkpoint().at)
+      request = turn.probe.request
+      expected = commands.run(edit model, protocol.parse(request)) catch e { "err {e.name}" }
+      if turn.is_stalled {
+        expect send_during_stall(delay, request) == expected
+      } else {
+        wait(delay)
+        expect send("app", request) == expected
+      }
+    }
   })
 }
 
