@@ -30,5 +30,9 @@
 - It moves 0.6 °C a minute toward 25 °C, or toward 35 °C while it charges. It's hot from 45 °C, and damaged from 70 °C.
 - A charger gives 1 kW, only behind a latched door, and never to a hot or damaged battery.
 
+**Time**
+- The cabinet counts whole seconds from its start, so on the real clock a rider's first second at a locker may be a short one.
+- Time in which the server was paused or busy still counts, and has all passed before the next request runs.
+
 **Sizes**
 - There's room for 100,000 riders, who never leave. The latest 100,000 reports are kept.

@@ -3,12 +3,12 @@
 // A simulated battery swap cabinet, for a fleet's app to test against. README.md has the protocol.
 import cli
 import net
-import shared_state
 import tasks
 import server/listener
 import ./cabinet { LockerCount }
+import ./live { Shared }
 import ./talk
-import ./world { Shared, World }
+import ./world { World }
 
 // Simulates a cabinet that swaps couriers' scooter batteries.
 data Options is cli.Cli {
@@ -18,14 +18,6 @@ data Options is cli.Cli {
   manual_clock: Bool,        // let time pass only by the advance command
 }
 
-fn follow_real_time() {
-  var next = Clock.monotonic() + 1s
-  while tasks.sleep(next - Clock.monotonic()) is :woke {
-    shared_state.change(Shared, (state, _) => state.advance(1))
-    next += 1s
-  }
-}
-
 // The exit code is 2 for a bad option, and 1 for any other failure.
 fn main() {
   options = cli.read<Options>("cabinet")
@@ -33,7 +25,7 @@ fn main() {
   if batteries > options.lockers { fail cli.invalid("cabinet", "--batteries is over --lockers") }
 
   address = options.listen
-  with Shared = world.share(World(options.lockers, batteries)) {
+  with Shared = live.start(World(options.lockers, batteries), options.manual_clock) {
     has_listened = listener.serve(
       address.host,
       address.port,
@@ -41,7 +33,7 @@ fn main() {
       port => Console.line("listening on {address.line_with_port(port)}"),
       connection => talk.handle_connection(edit connection),
       talk.send_goodbye,
-      background: () => if not options.manual_clock { follow_real_time() },
+      background: live.follow_clock,
     )
     if not has_listened { tasks.quit(1) }
   }

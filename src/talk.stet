@@ -1,10 +1,8 @@
 // Handles one connection: it reads each line, runs it as one change, and sends the reply.
 import net
-import shared_state
 import server/listener
-import ./commands
+import ./live
 import ./protocol
-import ./world { Shared }
 
 const max_line_size = 256
 
@@ -18,7 +16,7 @@ pub fn handle_connection(edit connection: listener.Connection) {
   loop {
     connection.mark_idle()  // A shutdown doesn't wait for a connection that is between requests.
     line = connection.read_line(max_line_size)
-    reply = respond(line) catch refusal {
+    reply = live.answer(protocol.parse(line)) catch refusal {
       // The client may be speaking another protocol, so its later lines mustn't run as commands.
       if refusal is :unknown_command { return connection.send("err {refusal.name}\n") }
       "err {refusal.name}"
@@ -26,11 +24,6 @@ pub fn handle_connection(edit connection: listener.Connection) {
 
     connection.send("{reply}\n")
   }
-}
-
-fn respond(line: [u8]) -> Text {
-  request = protocol.parse(line)
-  shared_state.change(Shared, (state, _) => commands.run(edit state, request))
 }
 
 pub fn send_goodbye(socket: net.Conn, reason: listener.EndReason) {

@@ -1,8 +1,7 @@
-// All that's simulated, which every connection shares: the cabinet, the riders and where each
-// battery is. A change runs on a draft, so one that's refused leaves the world as it was.
+// All that's simulated: the cabinet, the riders and where each battery is.
 part journeys
 
-import shared_state { SharedState, Table, Visitor }
+import shared_state { Table, Visitor }
 import ./battery { Battery, BatteryId, Condition, Km }
 import ./cabinet {
   Cabinet, LockerCount, departures, goes_on_or_fails, is_swapping, makes_best_offers,
@@ -17,8 +16,6 @@ import ./reports { Reports, times_abandoned, times_quarantined }
 import ./rider { Name, Rider }
 
 const max_riders = 100_000
-
-pub shared port Shared = SharedState<World>
 
 pub type Seconds = Int where 0 <= it <= 86_400
 pub type Place = locker(Size) | rider(Name)
@@ -131,14 +128,10 @@ pub fn World.new(lockers: LockerCount, batteries: Size) -> World {
   World { cabinet: Cabinet(lockers, batteries), places, battery_count: batteries }
 }
 
-fn World.visit_tables(edit self, edit visitor: Visitor) {
+pub fn World.visit_tables(edit self, edit visitor: Visitor) {
   @reports.visit_tables(edit visitor)
   @riders.visit(edit visitor)
   @places.visit(edit visitor)
-}
-
-pub fn share(take world: World) -> SharedState<World> {
-  shared_state.new(world, World.visit_tables)
 }
 
 // ## Looking things up
