@@ -29,6 +29,10 @@ pub type Damage = swollen | cracked | wet | overheated
 // A condition that a test puts a battery in.
 pub type Condition = charge(Percent) | health(Health) | temperature(Celsius) | damage(Damage)
 
+pub spec fn is_damaging(condition: Condition) -> Bool {
+  condition is :damage(_) or (condition is :temperature(celsius) and celsius >= 70)
+}
+
 pub type Battery {
   pub readonly id: BatteryId,
   pub readonly capacity: Joules = new_capacity,  // What it holds when full. Wear lowers this.

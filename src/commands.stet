@@ -1,6 +1,6 @@
 // Carries out a request on the world. Nothing here waits.
 import shared_state
-import ./battery { Km }
+import ./battery { Km, is_damaging }
 import ./cabinet { is_swapping }
 import ./locker { Visit, visit_after }
 import ./protocol { Action, Request }
@@ -50,6 +50,17 @@ pub fn run(edit world: World, request: Request) -> Text {
   claim every id: Int {
     if is_damaged(old world, id) and not is_damaged(world, id) {
       request is :tamper(at, :repair) and world.cabinet.lockers.get(at)?.battery?.id == id
+    }
+  }
+
+  // **Damage.** A healthy battery is damaged by a `set` that says so, and by nothing else.
+  claim every id: Int {
+    if not is_damaged(old world, id) {
+      is_damaged(world, id)
+        == (succeeds
+          and request is :set(target, condition)
+          and target == id
+          and is_damaging(condition))
     }
   }
 

@@ -2,7 +2,7 @@
 part journeys
 
 import shared_state { Table, Visitor }
-import ./battery { Battery, BatteryId, Condition, Km }
+import ./battery { Battery, BatteryId, Condition, Km, is_damaging }
 import ./cabinet {
   Cabinet, LockerCount, departures, goes_on_or_fails, is_swapping, makes_best_offers,
   new_quarantines,
@@ -106,6 +106,12 @@ pub type World {
   claim every method except [tamper] {
     every id: Int {
       if is_damaged(old self, id) { is_damaged(self, id) }
+    }
+  }
+  // Nor do they cause any, which would cost a rider the right to take it back.
+  claim every method except [set_battery] {
+    every id: Int {
+      if is_damaged(self, id) { is_damaged(old self, id) }
     }
   }
 
@@ -296,9 +302,7 @@ pub fn World.advance(edit self, seconds: Seconds) {
 
     invariant reports_quarantines(old self, self)
     invariant reports_departures(old self, self)
-    invariant every id: Int {
-      if is_damaged(old self, id) { is_damaged(self, id) }
-    }
+    invariant every id: Int { is_damaged(self, id) == is_damaged(old self, id) }
 
     invariant every at, before in old @cabinet.lockers {
       @cabinet.lockers[at].visit == visit_after(before, elapsed)
@@ -329,6 +333,11 @@ pub fn World.advance(edit self, seconds: Seconds) {
 pub fn World.set_battery(edit self, id: BatteryId, condition: Condition) {
   claim never panics except [Reports.add, Table.put, Table.remove]
   claim drops_no_swap(old self, self)
+  claim every other: Int {
+    is_damaged(self, other)
+      == (is_damaged(old self, other) or (succeeds and other == id and is_damaging(condition)))
+  }
+
   claim every at, before in old @cabinet.lockers {
     after = @cabinet.lockers[at]
     if before.battery?.id != id {
