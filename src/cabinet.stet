@@ -207,11 +207,7 @@ pub fn Cabinet.cancel(edit self, name: Name) -> List<Incident> {
 }
 
 fn Cabinet.give_back(edit self, name: Name) {
-  claim every each in @lockers {
-    if each.held_for == name and each.battery is some(pack) and pack.is_healthy() {
-      each.visit == Visit { rider: name, step: :take_back }
-    }
-  }
+  claim is_giving_back(self, name)
 
   for at in 0..@lockers.size {
     invariant every other, before in old @lockers {
@@ -399,15 +395,27 @@ spec fn reports_quarantines(before: Cabinet, after: Cabinet, incidents: [Inciden
   }
 }
 
-// A swap goes on at some locker, or else there's none to go to and it's reported as failed.
+// A swap goes on at some locker, or else there's none to go to and it's reported as failed. A rider
+// who has handed in a healthy battery is then sent to take it back.
 pub spec fn goes_on_or_fails(visit: Visit, after: Cabinet, incidents: [Incident]) -> Bool {
   has_failed = incidents.last() == :failed(visit.rider)
   match visit.step {
     :deposit(km) => is_swapping(after, visit.rider, km)
       or (has_failed and after.lockers.all(each => not each.is_vacant()))
     :collect(km) => is_swapping(after, visit.rider, km)
-      or (has_failed and after.lockers.all(each => not each.can_offer(km)))
+      or (has_failed
+        and after.lockers.all(each => not each.can_offer(km))
+        and is_giving_back(after, visit.rider))
     :take_back | :close => true
+  }
+}
+
+// If the cabinet holds a healthy battery for this rider, its door has just been unlatched for them.
+spec fn is_giving_back(cabinet: Cabinet, name: Name) -> Bool {
+  every each in cabinet.lockers {
+    if each.held_for == name and each.battery is some(pack) and pack.damage is none {
+      each.visit == Visit { rider: name, step: :take_back }
+    }
   }
 }
 
