@@ -295,7 +295,12 @@ pub fn World.advance(edit self, seconds: Seconds) {
     }
   }
 
+  // No second is skipped, so a battery that was safe to charge has gained 1 kW until it was full.
+  claim @now == old @now + seconds
+  claim has_charged_for(old self, self, seconds)
+
   for elapsed in 0..seconds {
+    invariant has_charged_for(old self, self, elapsed)
     invariant every each in @cabinet.lockers {
       if each.visit is some(visit) { visit.seconds_left <= 60 - elapsed }
     }
@@ -381,6 +386,18 @@ pub fn World.tamper(edit self, at: Size, tampering: Tampering) {
 }
 
 // ## Terms for the claims
+
+spec fn has_charged_for(before: World, after: World, seconds: Int) -> Bool {
+  every at, was in before.cabinet.lockers {
+    if is_safe_to_charge(was) and was.battery is some(pack) {
+      after.cabinet.lockers.get(at) is some(now)
+        and is_safe_to_charge(now)
+        and now.battery is some(charged)
+        and charged.capacity == pack.capacity
+        and charged.charge == min(pack.charge + 1_000 * seconds, pack.capacity)
+    }
+  }
+}
 
 spec fn reports_quarantines(before: World, after: World) -> Bool {
   every at: Int {
