@@ -64,6 +64,17 @@ pub fn run(edit world: World, request: Request) -> Text {
     }
   }
 
+  // **Doors.** A battery only goes in or out through an open door, by the rider that it's open for.
+  claim every at, before in old world.cabinet.lockers {
+    if world.cabinet.lockers[at].battery?.id != before.battery?.id {
+      before.visit is some(visit)
+        and visit.is_open
+        and request is :act(name, :insert(locker) | :remove(locker))
+        and name == visit.rider
+        and locker == at
+    }
+  }
+
   // **Visits.** Nobody else's request ends a rider's visit or changes its time, unless it moves the
   // clock or breaks something in that locker. They only get more time there to take their own back.
   claim every at, before in old world.cabinet.lockers {
