@@ -1,31 +1,40 @@
 # Notes
 
 ## Open questions
-- **May a rider take back their own battery while it's hot or flat?** The spec says both that such a battery is never offered and that a healthy one can always be taken back. Here "offered" means as a replacement, and "healthy" means undamaged, so they may. A battery that has reached 70 °C is damaged, and stays locked in.
-- **Should a repeated `cancel` restart the minute for taking back?** Here it does, so a rider who asks for their battery always has a whole minute to take it. But an app that cancels every 59 seconds keeps that door unlatched for good, with the battery uncharged and nothing reported. No other rider loses by it, since the locker is held anyway. The alternative is to let the first minute run on, and then a `cancel` may leave the rider only a second.
-- **Should a hold ever expire?** Here it doesn't, so that a rider can always take their battery back. But the spec also asks for recovery from every half-finished exchange, and in the default cabinet two riders who deposit and walk away leave everyone else with `err no_empty_locker`, until a caller plays one of them. The alternative is a command for staff to clear a locker, or a time limit, and either would weaken that "always".
-- **May a rider `ride` in the middle of a swap?** Here they may while they have a battery, and their visit goes on. The alternative is to refuse it, or to count it as walking away.
-- **Should the cabinet outlive its process?** Here it doesn't: every start is a fresh cabinet with no riders, which suits a test fixture. An exchange does outlive its connection.
-- **Who may call?** There's no sign-in. Any caller may play any rider, move the clock and break things.
+- **What does a trading rider get for a `remove` at the wrong locker?** Here it's `err latched` or `err no_such_locker` while their step is `trade`, as for a collecting rider, so an app learns in the same way that a fault has sent them on. The alternative is `err hands_full`, which any other rider with a battery gets.
 
 ## Rules that must always hold
-1. I'm never offered a battery that's hot, faulty or too low for my trip.
-2. Every battery is in exactly one locker or with one rider.
+1. Neither a swap nor a trade ever offers me a battery that's hot, faulty, too low for my trip or held for someone.
+2. Every battery is in exactly one locker or with one rider, even when I carry two.
 3. If my swap can't be completed, I can always take back the healthy battery that I returned, however late I come, and nobody else gets it meanwhile.
 4. A damaged battery that the cabinet has locked in isn't charged, and doesn't come out until it's repaired.
-5. If I walk away from a swap, its door is latched within a minute, and it's reported. Only the locker that holds my battery stays mine.
+5. If I walk away from a swap or a trade, its door is latched within a minute, and it's reported. Only a locker that holds or awaits my battery stays mine.
+6. While I owe a battery I can't take out another, and I can always hand it back, however late I come and whatever has broken.
 
 ## Other rules
 **Swaps**
 - A swap is refused at the start if no battery fits the trip or no locker is empty. The replacement is only chosen when the return's door closes, so a rider can still lose it to another, and then gets their own back.
 - A replacement needs 20% more charge than the trip, so the longest trip that can be planned is 66 km. The least charged one that fits is chosen, and the lowest locker wins a tie.
-- A returned battery is held for its rider, and charged, until they remove a battery.
+- A returned battery is held for its rider, and charged, until they remove a battery. A hold doesn't expire.
+- A rider may take back their own battery while it's hot or flat, but not while it's damaged.
+- Each `cancel` restarts the minute for taking back.
+- A rider may `ride` in the middle of a swap or a trade, if they have a battery, and their visit goes on.
 - A return is checked when its door shuts. Until then the rider can pull it out again, even if it's damaged.
 - A rider whose return is quarantined still gets a replacement. If there's none, they have no battery until a later `swap`, or a `repair` and a `cancel`.
 - A rider has 60 seconds at each locker, from when it's unlatched. Doors shut themselves when that runs out, at a `cancel`, and when the battery inside may no longer leave.
 - Closing a door latches it. If the rider hasn't done the step, the swap is reported as abandoned. A `cancel` isn't reported.
 - A swap is reported as failed when it has begun and there's then no replacement or empty locker to send the rider to.
-- A jam doesn't affect a door that's already open, and a backup release opens a jammed locker only to give a rider their own battery.
+- A jam doesn't affect a door that's already open, and a backup release opens a jammed locker only to give a rider their own battery, or to take the one that they owe.
+
+**Trades**
+- A trade chooses its replacement as a swap does, and needs no empty locker. It's refused with the first that applies of `in_progress`, `owes_battery`, `hands_empty` and `no_replacement`.
+- Until the replacement is removed, a fault that would send a collecting rider elsewhere sends a trading one to another `trade` locker, with a new minute. If there's none, the trade is reported as failed, and they keep their battery.
+- One minute covers `open`, `remove`, `insert` and `close`. An `insert` before the `remove` is `wrong_step`, and any further `remove` is `hands_full`.
+- The owed battery is accepted in any condition, and isn't held for its rider. When its door shuts it's ordinary stock, or is quarantined and reported if it's damaged.
+- A trade is reported as abandoned by a swap's rules. Each visit that ends at step `return`, even by `cancel`, is also reported once as unreturned, after any abandoned report.
+- While a rider owes, `swap` and `trade` are refused with `owes_battery`, straight after the check for `in_progress`. A ride uses only the replacement. The owed battery keeps its charge and cools, and `battery` and `set` find it with that rider.
+- The emptied locker awaits its rider however long they take, and nobody else is sent there, even after a `repair`.
+- `return` unlatches that locker for a minute, and a jam neither refuses nor ends the visit. It's refused with `in_progress` if the rider is at a locker, and otherwise with `nothing_owed` if they owe nothing.
 
 **Batteries**
 - A new one holds 2 kWh, and a ride uses 25 Wh a km. Every 1,000 km wears away 1% of that capacity. Wear shortens the range, and is never counted as damage or repaired.
@@ -37,6 +46,10 @@
 - The cabinet counts whole seconds from its start, so on the real clock a rider's first second at a locker may be a short one.
 - Time in which the server was paused or busy still counts, and has all passed before the next request runs.
 - A connection is closed if a request takes 30 seconds to arrive, or if a reply waits a minute for the caller to read.
+
+**The server**
+- A restart is a fresh cabinet, with no riders. An exchange does outlive its connection.
+- There's no sign-in. Any caller may play any rider, move the clock and break things.
 
 **Sizes**
 - There's room for 100,000 riders, who never leave. The latest 100,000 reports are kept.
