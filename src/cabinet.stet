@@ -99,7 +99,7 @@ fn Cabinet.check_exists(self, at: Size) {
   if at >= @lockers.size { fail Refusal.no_such_locker }
 }
 
-// ## A swap
+// ## A swap or a trade
 
 // A rider whose battery is here already goes straight to a replacement. Nothing is reserved for
 // any other rider until they've handed theirs in.
@@ -121,6 +121,14 @@ pub fn Cabinet.start_swap(edit self, name: Name, km: Km) {
 
   vacancy = @vacancy() else fail Refusal.no_empty_locker
   @lockers[vacancy].await_deposit(name, km)
+}
+
+// A trade needs no empty locker, since the rider's battery goes where the replacement was.
+pub fn Cabinet.start_trade(edit self, name: Name, km: Km) {
+  if @visited_by(name) is not none { fail Refusal.in_progress }
+  if @holding_for(name) is not none { fail Refusal.hands_empty }
+  replacement = @replacement(km) else fail Refusal.no_replacement
+  @lockers[replacement].offer_trade(name, km)
 }
 
 pub fn Cabinet.open(edit self, name: Name, at: Size) {
@@ -184,7 +192,8 @@ pub fn Cabinet.close(edit self, name: Name, at: Size) -> List<Incident> {
   var incidents = @quarantine_report(at)
   match visit.step {
     :deposit(km) if @lockers[at].battery is not none => incidents += @offer_or_give_back(name, km)
-    :deposit(_) | :collect(_) | :take_back => incidents.push(@abandoned(at, visit, :closed_early))
+    :deposit(_) | :collect(_) | :take_back | :trade(_) =>
+      incidents.push(@abandoned(at, visit, :closed_early))
     :close => {}
   }
 
@@ -338,6 +347,11 @@ fn Cabinet.reroute(edit self, visit: Visit) -> List<Incident> {
       []
     }
     :collect(km) => @offer_or_give_back(visit.rider, km)
+    :trade(km) => {
+      replacement = @replacement(km) else return [:failed(visit.rider)]
+      @lockers[replacement].offer_trade(visit.rider, km)
+      []
+    }
     :take_back | :close => []
   }
 }
@@ -406,6 +420,8 @@ pub spec fn goes_on_or_fails(visit: Visit, after: Cabinet, incidents: [Incident]
       or (has_failed
         and after.lockers.all(each => not each.can_offer(km))
         and is_giving_back(after, visit.rider))
+    :trade(km) => is_swapping(after, visit.rider, km)
+      or (has_failed and after.lockers.all(each => not each.can_offer(km)))
     :take_back | :close => true
   }
 }

@@ -132,6 +132,7 @@ fn act(edit world: World, name: Name, action: Action) {
     :join => world.join(name)
     :ride(km) => world.ride(name, km)
     :swap(km) => world.start_swap(name, km)
+    :trade(km) => world.start_trade(name, km)
     :open(at) => world.open(name, at)
     :insert(at) => world.insert(name, at)
     :remove(at) => world.remove(name, at)

@@ -66,6 +66,10 @@ test "a bad request is told why" {
     ("set B1 color 5", "bad_arguments"),
     ("jam 6", "no_such_locker"),
     ("swap cem 5", "no_such_rider"),
+    ("trade ann", "bad_arguments"),
+    ("trade ann 0", "bad_arguments"),
+    ("trade cem 1001", "bad_arguments"),
+    ("trade cem 1000", "no_such_rider"),
     ("cancel cem", "no_such_rider"),
     ("battery 1", "bad_arguments"),
     ("battery B6", "no_such_battery"),
@@ -385,6 +389,76 @@ test "a repair ends a quarantine, and a rider who's still waiting can have their
   expect world.send("repair 4")
     .ends_with(" rider=ann battery=B4 charge=100 range=80 health=100 temp=25")
   expect world.send("cancel ann").starts_with("ok step=take_back locker=4 ")
+}
+
+// ## A trade
+
+const spent = "battery=B3 charge=25 range=20 health=99 temp=49"
+const cooler = "battery=B3 charge=25 range=20 health=99 temp=48"
+const fresh = "battery=B1 charge=100 range=80 health=100 temp=25"
+
+// Two lockers, with B1 and B2 in them. Ann has ridden B3 for 60 km.
+fn full_cabinet_after(lines: [Str]) -> World {
+  var world = World(2, 2)
+  world.play(["join ann", "ride ann 60"])
+  world.play(lines)
+  world
+}
+
+test "a full cabinet refuses a swap, and offers a trade" {
+  var world = full_cabinet_after([])
+  expect world.send("swap ann 40") == "err no_empty_locker"
+  expect world.send("trade ann 67") == "err no_replacement"
+  expect world.send("trade ann 40") == "ok step=trade locker=1 door=unlatched seconds=60 {spent}"
+  expect world.locker_line(1) == "locker=1 state=trade door=unlatched charger=off rider=ann {fresh}"
+  expect world.send("{each("swap", "trade")} ann 67") == "err in_progress"
+}
+
+test "a trade chooses its replacement as a swap does" {
+  (km, number) = each((33, 2), (34, 1))
+  var world = world_after(["set B2 charge 50"])
+  expect world.send("trade ann {km}").starts_with("ok step=trade locker={number} ")
+}
+
+test "a rider can trade past someone who walked away, and is never offered their battery" {
+  var world = World(3, 2)
+  world.play(["join ann", "swap ann 5", "open ann 3", "insert ann 3", "close ann 3"])
+  expect world.send("trade ann 5") == "err in_progress"
+
+  world.play(["advance 60", "set B3 charge 50", "join bob"])
+  expect world.send("trade ann {each(5, 67)}") == "err hands_empty"
+  expect world.send("swap bob 5") == "err no_empty_locker"
+  expect world.send("trade bob 5")
+    == "ok step=trade locker=1 door=unlatched seconds=60 battery=B4 charge=100 range=80 health=100 temp=25"
+  expect world.send("cancel ann") == "ok step=take_back locker=3 door=unlatched seconds=60 held=3"
+}
+
+test "a fault sends a trade to another locker with a new minute, and with none left it fails" {
+  var world = full_cabinet_after(["trade ann 40", "advance 10"])
+  if each(true, false) {
+    world.play(["open ann 1", "set B1 temp 45"])
+  } else {
+    world.play(["jam 1"])
+  }
+
+  expect world.send("status ann") == "ok step=trade locker=2 door=unlatched seconds=60 {cooler}"
+
+  world.play([each("jam 2", "set B2 charge 59")])
+  expect world.send("status ann") == "ok step=none {cooler}"
+  expect world.send("reports") == "ok count=1\nreport=1 time=10 kind=failed rider=ann"
+}
+
+test "a trade that's left before the replacement is taken is abandoned, unless it's canceled" {
+  var world = full_cabinet_after(["trade ann 40", "cancel ann", "trade ann 40", "advance 60"])
+  world.play(["trade ann 40", "open ann 1", "close ann 1"])
+  world.play(["trade ann 40", "open ann 1", "advance 60"])
+  expect world.locker_line(1) == "locker=1 state=stock door=latched charger=off {fresh}"
+  expect world.send("reports").lines() == [
+    "ok count=3",
+    "report=1 time=60 kind=abandoned rider=ann locker=1 step=trade how=never_opened",
+    "report=2 time=60 kind=abandoned rider=ann locker=1 step=trade how=closed_early",
+    "report=3 time=120 kind=abandoned rider=ann locker=1 step=trade how=left_open",
+  ]
 }
 
 // ## Everything at once

@@ -10,6 +10,7 @@ pub type Step =
   | deposit(Km)  // Put the spent battery in.
   | collect(Km)  // Take the replacement out.
   | take_back    // Take their own battery out again.
+  | trade(Km)    // Take the replacement out, while they still have their own.
   | close        // They have their battery, and only the door is left.
 
 // The latch is released, for this rider alone.
@@ -52,14 +53,14 @@ pub spec fn has_same_custody(a: Locker, b: Locker) -> Bool {
   a.battery?.id == b.battery?.id and a.held_for == b.held_for
 }
 
-// Whether this rider is at the locker in a swap for a trip of this length.
+// Whether this rider is at the locker in a swap or a trade for a trip of this length.
 pub spec fn is_for_trip(locker: Locker, name: Name, km: Km) -> Bool {
   locker.visit is some(visit) and visit.rider == name and trip_of(visit) == km
 }
 
 pub spec fn trip_of(visit: Visit) -> Km? {
   match visit.step {
-    :deposit(km) | :collect(km) => km
+    :deposit(km) | :collect(km) | :trade(km) => km
     :take_back | :close => none
   }
 }
@@ -69,7 +70,7 @@ pub spec fn is_unfinished(locker: Locker) -> Bool {
   visit = locker.visit else return false
   match visit.step {
     :deposit(_) => locker.battery is none
-    :collect(_) | :take_back => true
+    :collect(_) | :take_back | :trade(_) => true
     :close => false
   }
 }
@@ -95,7 +96,7 @@ pub spec fn is_safe_to_charge(locker: Locker) -> Bool {
 spec fn is_safe(visit: Visit, inside: Battery?, held_for: Name?) -> Bool {
   match visit.step {
     // **Offers.** A replacement is fit for the trip, and isn't held for anyone.
-    :collect(km) => inside is some(pack) and pack.is_fit_for(km) and held_for is none
+    :collect(km) | :trade(km) => inside is some(pack) and pack.is_fit_for(km) and held_for is none
     :take_back => inside is some(pack) and pack.is_healthy() and held_for == visit.rider
     :deposit(_) => inside is none or (visit.is_open and held_for == visit.rider)
     :close => inside is none and visit.is_open
@@ -167,6 +168,12 @@ pub fn Locker.offer(edit self, name: Name, km: Km) {
   require @can_offer(km)
 
   @visit = Visit { rider: name, step: :collect(km) }
+}
+
+pub fn Locker.offer_trade(edit self, name: Name, km: Km) {
+  require @can_offer(km)
+
+  @visit = Visit { rider: name, step: :trade(km) }
 }
 
 // Shuts the door if this rider is here, and unlatches it if their own battery is inside and
@@ -244,7 +251,7 @@ pub fn Locker.set_battery(edit self, condition: Condition) -> Visit? {
   edit pack = @battery else panic("the locker has a battery")
   pack.set(condition)
   may_go_on = match (try @visit).step {
-    :collect(km) => pack.is_fit_for(km)
+    :collect(km) | :trade(km) => pack.is_fit_for(km)
     :take_back => pack.is_healthy()
     :deposit(_) | :close => true
   }

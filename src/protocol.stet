@@ -20,6 +20,7 @@ pub type Action =
   | join
   | ride(Km)
   | swap(Km)
+  | trade(Km)
   | open(locker: Size)
   | insert(locker: Size)
   | remove(locker: Size)
@@ -32,6 +33,7 @@ pub fn parse(line: [u8]) -> Request {
     ["join", name] => :act(parse_name(name), :join)
     ["ride", name, km] => :act(parse_name(name), :ride(parse_km(km)))
     ["swap", name, km] => :act(parse_name(name), :swap(parse_km(km)))
+    ["trade", name, km] => :act(parse_name(name), :trade(parse_km(km)))
     ["open", name, number] => :act(parse_name(name), :open(parse_locker(number)))
     ["insert", name, number] => :act(parse_name(name), :insert(parse_locker(number)))
     ["remove", name, number] => :act(parse_name(name), :remove(parse_locker(number)))
@@ -52,8 +54,9 @@ pub fn parse(line: [u8]) -> Request {
 }
 
 fn is_command(word: Str) -> Bool {
-  word is "join" | "ride" | "swap" | "open" | "insert" | "remove" | "close" | "cancel" | "status"
-    | "lockers" | "battery" | "reports" | "advance" | "set" | "jam" | "break_charger" | "repair"
+  word is "join" | "ride" | "swap" | "trade" | "open" | "insert" | "remove" | "close" | "cancel"
+    | "status" | "lockers" | "battery" | "reports" | "advance" | "set" | "jam" | "break_charger"
+    | "repair"
 }
 
 fn valid<T>(take argument: T?) -> T { argument else fail Refusal.bad_arguments }

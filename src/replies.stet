@@ -59,6 +59,7 @@ fn step_name(step: Step) -> Str {
     :deposit(_) => "deposit"
     :collect(_) => "collect"
     :take_back => "take_back"
+    :trade(_) => "trade"
     :close => "close"
   }
 }

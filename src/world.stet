@@ -198,6 +198,11 @@ pub fn World.start_swap(edit self, name: Name, km: Km) {
   @cabinet.start_swap(name, km)
 }
 
+pub fn World.start_trade(edit self, name: Name, km: Km) {
+  @check_joined(name)
+  @cabinet.start_trade(name, km)
+}
+
 pub fn World.open(edit self, name: Name, at: Size) {
   @check_joined(name)
   @cabinet.open(name, at)
