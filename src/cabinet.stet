@@ -1,5 +1,5 @@
 // The cabinet's controller, which decides what locker each rider is sent to next.
-import ./battery { Battery, Condition, Km }
+import ./battery { Battery, BatteryId, Condition, Km }
 import ./locker {
   Locker, Step, Tampering, Visit, given_back, has_same_custody, is_for_trip, is_safe_to_charge,
   is_unfinished, visit_after, keeps_quarantine,
@@ -24,7 +24,7 @@ pub type Cabinet { pub readonly lockers: List<Locker> }
     }
   }
   // Only a rider's hands move a battery, or end its hold.
-  claim every method except [insert, remove] {
+  claim every method except [insert, remove, remove_in_trade] {
     every at in 0..@lockers.size { has_same_custody((old @lockers)[at], @lockers[at]) }
   }
   claim every method except [set_battery, tamper] {
@@ -69,6 +69,10 @@ fn Cabinet.holding_for(self, name: Name) -> Size? {
   @lockers.find_where(each => each.held_for == name)
 }
 
+fn Cabinet.awaiting(self, name: Name) -> Size? {
+  @lockers.find_where(each => each.awaits is some(awaited) and awaited.rider == name)
+}
+
 fn Cabinet.vacancy(self) -> Size? { @lockers.find_where(each => each.is_vacant()) }
 
 // Picks the least charged battery that's fit for the trip, which saves the rest for longer ones.
@@ -101,6 +105,11 @@ fn Cabinet.check_exists(self, at: Size) {
 
 // ## A swap or a trade
 
+fn Cabinet.check_may_start(self, name: Name) {
+  if @visited_by(name) is not none { fail Refusal.in_progress }
+  if @awaiting(name) is not none { fail Refusal.owes_battery }
+}
+
 // A rider whose battery is here already goes straight to a replacement. Nothing is reserved for
 // any other rider until they've handed theirs in.
 pub fn Cabinet.start_swap(edit self, name: Name, km: Km) {
@@ -115,7 +124,7 @@ pub fn Cabinet.start_swap(edit self, name: Name, km: Km) {
     }
   }
 
-  if @visited_by(name) is not none { fail Refusal.in_progress }
+  @check_may_start(name)
   replacement = @replacement(km) else fail Refusal.no_replacement
   if @holding_for(name) is not none { return @lockers[replacement].offer(name, km) }
 
@@ -125,7 +134,7 @@ pub fn Cabinet.start_swap(edit self, name: Name, km: Km) {
 
 // A trade needs no empty locker, since the rider's battery goes where the replacement was.
 pub fn Cabinet.start_trade(edit self, name: Name, km: Km) {
-  if @visited_by(name) is not none { fail Refusal.in_progress }
+  @check_may_start(name)
   if @holding_for(name) is not none { fail Refusal.hands_empty }
   replacement = @replacement(km) else fail Refusal.no_replacement
   @lockers[replacement].offer_trade(name, km)
@@ -156,6 +165,14 @@ pub fn Cabinet.remove(edit self, name: Name, at: Size, deposited_at: Size) -> Ba
   pack = @lockers[at].remove(name)
   @lockers[deposited_at].end_hold()
   pack
+}
+
+// Only a trade lets a rider take a battery while they have one, which they then owe.
+pub fn Cabinet.remove_in_trade(edit self, name: Name, at: Size, owed: BatteryId) -> Battery {
+  visited = @visited_by(name) else fail Refusal.hands_full
+  if @lockers[visited].visit?.step is not some(:trade(_)) { fail Refusal.hands_full }
+  @check_exists(at)
+  @lockers[at].remove_in_trade(name, owed)
 }
 
 pub fn Cabinet.close(edit self, name: Name, at: Size) -> List<Incident> {
@@ -192,7 +209,7 @@ pub fn Cabinet.close(edit self, name: Name, at: Size) -> List<Incident> {
   var incidents = @quarantine_report(at)
   match visit.step {
     :deposit(km) if @lockers[at].battery is not none => incidents += @offer_or_give_back(name, km)
-    :deposit(_) | :collect(_) | :take_back | :trade(_) =>
+    :deposit(_) | :collect(_) | :take_back | :trade(_) | :hand_back =>
       incidents.push(@abandoned(at, visit, :closed_early))
     :close => {}
   }
@@ -352,7 +369,7 @@ fn Cabinet.reroute(edit self, visit: Visit) -> List<Incident> {
       @lockers[replacement].offer_trade(visit.rider, km)
       []
     }
-    :take_back | :close => []
+    :take_back | :hand_back | :close => []
   }
 }
 
@@ -422,7 +439,7 @@ pub spec fn goes_on_or_fails(visit: Visit, after: Cabinet, incidents: [Incident]
         and is_giving_back(after, visit.rider))
     :trade(km) => is_swapping(after, visit.rider, km)
       or (has_failed and after.lockers.all(each => not each.can_offer(km)))
-    :take_back | :close => true
+    :take_back | :hand_back | :close => true
   }
 }
 

@@ -461,6 +461,112 @@ test "a trade that's left before the replacement is taken is abandoned, unless i
   ]
 }
 
+test "a rider takes the replacement and puts the spent battery in its place, in one minute" {
+  var world = full_cabinet_after(["trade ann 40"])
+  expect world.send("remove ann 1") == "err door_closed"
+  world.play(["open ann 1"])
+  expect world.send("insert ann 1") == "err wrong_step"
+
+  world.play(["advance 10"])
+  expect world.send("remove ann 1")
+    == "ok step=return locker=1 door=open seconds=50 {fresh} owes=B3"
+  expect world.send("remove ann 1") == "err hands_full"
+  expect world.locker_line(1) == "locker=1 state=return door=open charger=off rider=ann"
+  expect world.send("insert ann 1") == "ok step=close locker=1 door=open seconds=50 {fresh}"
+  expect world.send("remove ann 1") == "err hands_full"
+  expect world.send("insert ann 1") == "err wrong_step"
+
+  expect world.send("close ann 1") == "ok step=none {fresh}"
+  expect world.send("reports") == "ok count=0"
+  expect world.locker_line(1) == "locker=1 state=hot door=latched charger=off {cooler}"
+}
+
+test "only the rider who's offered a trade can take it, and only where it's offered" {
+  var world = full_cabinet_after(["join bob", "trade ann 40", "open ann 1", "set B1 temp 45"])
+  world.play(["open ann 2"])
+  expect world.send("remove ann 1") == "err latched"
+  expect world.send("remove ann 3") == "err no_such_locker"
+  expect world.send("remove bob 2") == "err hands_full"
+
+  world.play(["jam 2", "remove ann 2"])
+  expect world.send("insert bob 2") == "err latched"
+  expect world.send("insert ann 1") == "err latched"
+}
+
+// ## Owing a battery
+
+// Ann has taken B1 in a trade, and owes B3 to the open locker.
+fn owing_after(lines: [Str]) -> World {
+  var world = full_cabinet_after(["trade ann 40", "open ann 1", "remove ann 1"])
+  world.play(lines)
+  world
+}
+
+test "a rider who leaves with both gets no other, and the locker awaits them alone" {
+  var world = owing_after(["join bob"])
+  command = each("swap", "trade")
+  expect world.send("{command} ann 5") == "err in_progress"
+
+  world.play(["advance {each(60, 86_400)}", each("lockers", "repair 1")])
+  expect world.send("status ann") == "ok step=none {fresh} owes=B3"
+  expect world.locker_line(1) == "locker=1 state=awaiting door=latched charger=off rider=ann"
+  expect world.send("{command} ann {each(5, 67)}") == "err owes_battery"
+  expect world.send("swap bob 5") == "err no_empty_locker"
+}
+
+test "a jam doesn't send a depositing rider to a locker that awaits another" {
+  var world = world_after(["trade ann 5"])
+  _ = world.at_locker("remove", "ann", 1)
+  world.play(["swap bo 5", "jam 4"])
+  expect world.send("status bo").starts_with("ok step=deposit locker=5 ")
+}
+
+test "a ride uses only the replacement, and the owed battery keeps its charge and cools" {
+  var world = owing_after(["advance 60"])
+  expect world.send("ride ann 10")
+    == "ok step=none battery=B1 charge=87 range=70 health=99 temp=29 owes=B3"
+  expect world.send("battery B3") == "ok rider=ann {cooler}"
+
+  world.play(["advance 940"])
+  expect world.send("battery B3") == "ok rider=ann battery=B3 charge=25 range=20 health=99 temp=39"
+}
+
+test "a set changes just the one that it names of a rider's two batteries" {
+  var world = owing_after(["set B1 temp 60", "advance 1000", "set B3 charge 50", "advance 500"])
+  expect world.send("battery B1")
+    == "ok rider=ann battery=B1 charge=100 range=80 health=100 temp=45"
+  expect world.send("battery B3") == "ok rider=ann battery=B3 charge=50 range=39 health=99 temp=34"
+}
+
+test "a rider may ride in the middle of a trade, and what they hand back is anyone's" {
+  var world = world_after(["trade ann 5", "open ann 1", "ride ann 8", "remove ann 1"])
+  world.play(["ride ann 16", "insert ann 1"])
+  expect world.send("cancel ann").starts_with("ok step=none battery=B1 charge=80 ")
+  world.play(["trade bo 5"])
+  expect world.locker_line(1).contains(" rider=bo battery=B4 charge=90 ")
+}
+
+test "a damaged battery is taken in a trade, and quarantined however its door comes to shut" {
+  var world = owing_after([])
+  expect world.send("set B3 damage wet") == "ok rider=ann {spent} damage=wet"
+  world.play(["insert ann 1"])
+  expect world.send("reports") == "ok count=0"
+
+  var left_open = copy world
+  left_open.play(["advance 60"])
+  expect left_open.send("reports").lines() == [
+    "ok count=2",
+    "report=1 time=60 kind=quarantined locker=1 battery=B3 damage=wet",
+    "report=2 time=60 kind=abandoned rider=ann locker=1 step=close how=left_open",
+  ]
+
+  world.play([each("close ann 1", "cancel ann")])
+  expect world.send("reports")
+    == "ok count=1\nreport=1 time=0 kind=quarantined locker=1 battery=B3 damage=wet"
+  expect world.locker_line(1)
+    == "locker=1 state=quarantined door=latched charger=off {spent} damage=wet"
+}
+
 // ## Everything at once
 // Three riders and a saboteur act at random, and the rules in NOTES.md are checked after each
 // request. The checks read only the replies, as the fleet's app would.

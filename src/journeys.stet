@@ -10,7 +10,7 @@ pub fn can_swap(take world: World, name: Name, km: Km) -> Bool {
   claim succeeds and result
 
   world.start_swap(name, km)
-  if world.rider(name) is :carrying(_, _) {
+  if world.rider(name) is :carrying(_, _, _) {
     hand_in(edit world, name, km, world.cabinet.visited_by(name) else return false)
   }
 
@@ -20,7 +20,7 @@ pub fn can_swap(take world: World, name: Name, km: Km) -> Bool {
   // The door that they're sent to offers a replacement, so what's behind it is fit.
   prove offered.visit == Visit { rider: name, step: :collect(km) }
   collect(edit world, name, km, full)
-  world.rider(name) is :carrying(pack, _)
+  world.rider(name) is :carrying(pack, _, _)
     and offered.battery == pack
     and offered.held_for is none
     and pack.is_fit_for(km)
@@ -28,7 +28,7 @@ pub fn can_swap(take world: World, name: Name, km: Km) -> Bool {
 }
 
 fn hand_in(edit world: World, name: Name, km: Km, at: Size) {
-  proved require world.riders.get(name) is some(:carrying(_, _))
+  proved require world.riders.get(name) is some(:carrying(_, _, _))
   proved require world.cabinet.lockers.get(at)?.visit == Visit { rider: name, step: :deposit(km) }
   proved require world.cabinet.lockers.any(each => each.can_offer(km))
   claim succeeds and world.riders.get(name) is some(:deposited(_))
@@ -50,7 +50,7 @@ fn collect(edit world: World, name: Name, km: Km, at: Size) {
   proved require world.riders.get(name) is some(:deposited(_))
   proved require world.cabinet.lockers.get(at)?.visit == Visit { rider: name, step: :collect(km) }
   claim succeeds and world.cabinet.visited_by(name) is none
-  claim world.riders.get(name) is some(:carrying(pack, _))
+  claim world.riders.get(name) is some(:carrying(pack, _, _))
     and (old world.cabinet.lockers)[at].battery == pack
 
   world.open(name, at)
@@ -71,7 +71,7 @@ pub fn can_take_back(take world: World, name: Name, at: Size) -> Bool {
   ask_for_own(edit world, name, at)
   world.open(name, at)
   world.remove(name, at)
-  world.rider(name) is :carrying(in_hand, _) and in_hand.id == returned
+  world.rider(name) is :carrying(in_hand, _, _) and in_hand.id == returned
 }
 
 // The cancel has nothing to report, so it can't overflow the reports.

@@ -1,5 +1,5 @@
 // One locker: its door, its latch, its charger and the battery inside.
-import ./battery { Battery, Condition, Km }
+import ./battery { Battery, BatteryId, Condition, Km }
 import ./refusal { Refusal }
 import ./rider { Name }
 
@@ -11,6 +11,7 @@ pub type Step =
   | collect(Km)  // Take the replacement out.
   | take_back    // Take their own battery out again.
   | trade(Km)    // Take the replacement out, while they still have their own.
+  | hand_back    // Put in the battery that they owe. Replies call this step `return`.
   | close        // They have their battery, and only the door is left.
 
 // The latch is released, for this rider alone.
@@ -23,19 +24,26 @@ pub data Visit {
 
 type SecondsLeft = Int where 1 <= it <= seconds_per_visit
 
+// The battery that a rider owes, since they took a locker's in a trade.
+pub data Awaited { rider: Name, battery: BatteryId }
+
 // What a test can do to a locker.
 pub type Tampering = jam | break_charger | repair
 
 pub type Locker {
   pub readonly battery: Battery?,
   pub readonly held_for: Name? = none,  // Who returned the battery, until they have another.
-  pub readonly visit: Visit? = none,    // With no visit, the door is closed and latched.
+  pub readonly awaits: Awaited? = none,
+  pub readonly visit: Visit? = none,  // With no visit, the door is closed and latched.
   pub readonly is_jammed: Bool = false,
   pub readonly is_charger_broken: Bool = false,
 }
   claim if @held_for is not none { @battery is not none }
-  claim if @visit is some(visit) { is_safe(visit, @battery, @held_for) }
-  claim every method except [insert, remove, end_hold] { has_same_custody(old self, self) }
+  claim if @awaits is not none { @battery is none }
+  claim if @visit is some(visit) { is_safe(visit, @battery, @held_for, @awaits) }
+  claim every method except [insert, remove, remove_in_trade, end_hold] {
+    has_same_custody(old self, self)
+  }
   // **Quarantine.** A damaged battery stays latched in, and gains no charge.
   claim every method except [set_battery, tamper] { keeps_quarantine(old self, self) }
 
@@ -61,7 +69,7 @@ pub spec fn is_for_trip(locker: Locker, name: Name, km: Km) -> Bool {
 pub spec fn trip_of(visit: Visit) -> Km? {
   match visit.step {
     :deposit(km) | :collect(km) | :trade(km) => km
-    :take_back | :close => none
+    :take_back | :hand_back | :close => none
   }
 }
 
@@ -70,7 +78,7 @@ pub spec fn is_unfinished(locker: Locker) -> Bool {
   visit = locker.visit else return false
   match visit.step {
     :deposit(_) => locker.battery is none
-    :collect(_) | :take_back | :trade(_) => true
+    :collect(_) | :take_back | :trade(_) | :hand_back => true
     :close => false
   }
 }
@@ -93,13 +101,15 @@ pub spec fn is_safe_to_charge(locker: Locker) -> Bool {
 }
 
 // What may be behind a door for as long as it's unlatched.
-spec fn is_safe(visit: Visit, inside: Battery?, held_for: Name?) -> Bool {
+spec fn is_safe(visit: Visit, inside: Battery?, held_for: Name?, awaits: Awaited?) -> Bool {
   match visit.step {
     // **Offers.** A replacement is fit for the trip, and isn't held for anyone.
     :collect(km) | :trade(km) => inside is some(pack) and pack.is_fit_for(km) and held_for is none
     :take_back => inside is some(pack) and pack.is_healthy() and held_for == visit.rider
-    :deposit(_) => inside is none or (visit.is_open and held_for == visit.rider)
-    :close => inside is none and visit.is_open
+    :deposit(_) =>
+      awaits is none and (inside is none or (visit.is_open and held_for == visit.rider))
+    :hand_back => awaits?.rider == visit.rider
+    :close => visit.is_open and held_for is none and awaits is none
   }
 }
 
@@ -112,9 +122,9 @@ pub fn Locker.is_visited_by(self, name: Name) -> Bool {
 }
 
 pub fn Locker.is_vacant(self) -> Bool {
-  claim result == (@battery is none and @visit is none and not @is_jammed)
+  claim result == (@battery is none and @awaits is none and @visit is none and not @is_jammed)
 
-  @is_available() and @battery is none
+  @is_available() and @battery is none and @awaits is none
 }
 
 pub fn Locker.can_offer(self, km: Km) -> Bool {
@@ -220,9 +230,16 @@ pub fn Locker.open(edit self, name: Name) {
 
 pub fn Locker.insert(edit self, name: Name, pack: Battery) {
   visit = @open_visit_by(name)
-  if visit.step is not :deposit(_) or @battery is not none { fail Refusal.wrong_step }
+  match visit.step {
+    :deposit(_) if @battery is none => @held_for = name
+    :hand_back => {
+      @awaits = none
+      @visit = Visit { ..visit, step: :close }
+    }
+    else => fail Refusal.wrong_step
+  }
+
   @battery = pack
-  @held_for = name
 }
 
 pub fn Locker.remove(edit self, name: Name) -> Battery {
@@ -232,6 +249,17 @@ pub fn Locker.remove(edit self, name: Name) -> Battery {
   // A rider who pulls their deposit out again may still put it back.
   if visit.step is not :deposit(_) { @visit = Visit { ..visit, step: :close } }
   @held_for = none
+  pack
+}
+
+// The rider takes the replacement, and the locker awaits their own battery in its place.
+pub fn Locker.remove_in_trade(edit self, name: Name, owed: BatteryId) -> Battery {
+  proved require if @visit is some(visit) and visit.rider == name { visit.step is :trade(_) }
+
+  visit = @open_visit_by(name)
+  pack = @battery.take() else panic("an offer has a battery")
+  @awaits = Awaited { rider: name, battery: owed }
+  @visit = Visit { ..visit, step: :hand_back }
   pack
 }
 
@@ -253,7 +281,7 @@ pub fn Locker.set_battery(edit self, condition: Condition) -> Visit? {
   may_go_on = match (try @visit).step {
     :collect(km) | :trade(km) => pack.is_fit_for(km)
     :take_back => pack.is_healthy()
-    :deposit(_) | :close => true
+    :deposit(_) | :hand_back | :close => true
   }
 
   if may_go_on { none } else { @visit.take() }

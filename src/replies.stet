@@ -5,10 +5,12 @@ import ./reports { Incident }
 import ./rider { Name }
 import ./world { World }
 
-// What the rider should do next, and then where their battery is.
+// What the rider should do next, where their battery is, and any that they owe.
 pub fn status(world: World, name: Name) -> Text {
   belongings: Text = match world.rider(name) {
-    :carrying(_, _) => battery_fields(world.carried_by(name))
+    :carrying(_, _, none) => battery_fields(world.carried_by(name))
+    :carrying(_, _, some(debt)) =>
+      "{battery_fields(world.carried_by(name))} owes=B{debt.battery.id}"
     :deposited(at) if world.cabinet.lockers[at].is_quarantined() => "quarantined={at + 1}"
     :deposited(at) => "held={at + 1}"
   }
@@ -60,6 +62,7 @@ fn step_name(step: Step) -> Str {
     :collect(_) => "collect"
     :take_back => "take_back"
     :trade(_) => "trade"
+    :hand_back => "return"
     :close => "close"
   }
 }
@@ -76,13 +79,17 @@ fn charger_name(locker: Locker) -> Str {
 
 fn locker_fields(locker: Locker) -> Text {
   var fields = "state={state_name(locker)} door={door_name(locker)} charger={charger_name(locker)}"
-  if (locker.visit?.rider else locker.held_for) is some(name) { fields.add(" rider={name}") }
+  if (locker.visit?.rider else locker.held_for else locker.awaits?.rider) is some(name) {
+    fields.add(" rider={name}")
+  }
+
   if locker.battery is some(pack) { fields.add(" {battery_fields(pack)}") }
   fields
 }
 
 fn state_name(locker: Locker) -> Str {
   if locker.visit is some(visit) { return step_name(visit.step) }
+  if locker.awaits is not none { return "awaiting" }
   pack = locker.battery else return "empty"
   if locker.is_quarantined() { return "quarantined" }
   if locker.held_for is not none { return "held" }

@@ -13,7 +13,7 @@ import ./locker {
 }
 import ./refusal { Refusal }
 import ./reports { Reports, times_abandoned, times_quarantined }
-import ./rider { Name, Rider }
+import ./rider { Debt, Name, Rider }
 
 const max_riders = 100_000
 
@@ -38,7 +38,7 @@ pub type World {
   }
   claim every id: Int {
     if @places.get(id) is some(:rider(name)) {
-      @riders.get(name) is some(:carrying(pack, _)) and pack.id == id
+      @riders.get(name) is some(:carrying(pack, _, _)) and pack.id == id
     }
   }
   claim every at in 0..@cabinet.lockers.size {
@@ -47,7 +47,7 @@ pub type World {
     }
   }
   claim every name: Name {
-    if @riders.get(name) is some(:carrying(pack, _)) {
+    if @riders.get(name) is some(:carrying(pack, _, _)) {
       @places.get(pack.id) is some(:rider(place)) and place == name
     }
   }
@@ -65,11 +65,11 @@ pub type World {
   // A rider is only let into an empty locker with a battery in their hands.
   claim every each in @cabinet.lockers {
     if each.visit is some(visit) and each.battery is none {
-      @riders.get(visit.rider) is some(:carrying(_, _))
+      @riders.get(visit.rider) is some(:carrying(_, _, _))
     }
   }
   claim every name: Name {
-    if @riders.get(name) is some(:carrying(_, as_of)) { as_of <= @now }
+    if @riders.get(name) is some(:carrying(_, as_of, _)) { as_of <= @now }
   }
   claim every method { @battery_count >= old @battery_count }
   claim every method except [remove] {
@@ -151,12 +151,24 @@ pub fn World.place_of(self, id: BatteryId) -> Place {
 pub fn World.battery(self, id: BatteryId) -> Battery {
   match @place_of(id) {
     :locker(at) => @cabinet.lockers[at].battery else panic("a battery is in its place")
+    :rider(name) if @debt_of(name) is some(debt) and debt.battery.id == id =>
+      @rested(debt.battery, debt.as_of)
     :rider(name) => @carried_by(name)
   }
 }
 
+// The battery that the rider rides on, which is never one that they owe.
 pub fn World.carried_by(self, name: Name) -> Battery {
-  :carrying(last_seen, as_of) = @rider(name) else fail Refusal.hands_empty
+  :carrying(last_seen, as_of, _) = @rider(name) else fail Refusal.hands_empty
+  @rested(last_seen, as_of)
+}
+
+fn World.debt_of(self, name: Name) -> Debt? {
+  if @riders.get(name) is some(:carrying(_, _, debt)) { debt } else { none }
+}
+
+// Brings a carried battery up to the present.
+fn World.rested(self, last_seen: Battery, as_of: Size) -> Battery {
   var pack = last_seen
   pack.rest(@now - as_of)
   pack
@@ -170,7 +182,7 @@ pub fn World.join(edit self, name: Name) {
   if @riders.size() >= max_riders { fail Refusal.too_many_riders }
 
   id = @battery_count + 1
-  @riders.put(name, :carrying(Battery(id), @now))
+  @riders.put(name, :carrying(Battery(id), @now, none))
   @places.put(id, :rider(name))
   @battery_count = id
 }
@@ -178,7 +190,7 @@ pub fn World.join(edit self, name: Name) {
 pub fn World.ride(edit self, name: Name, km: Km) {
   var pack = @carried_by(name)
   pack.ride(km)
-  @riders.put(name, :carrying(pack, @now))
+  @riders.put(name, :carrying(pack, @now, @debt_of(name)))
 }
 
 // ## At the cabinet
@@ -208,10 +220,13 @@ pub fn World.open(edit self, name: Name, at: Size) {
   @cabinet.open(name, at)
 }
 
+// A rider who owes a battery puts that one in, and keeps the other.
 pub fn World.insert(edit self, name: Name, at: Size) {
-  pack = @carried_by(name)
+  own = @carried_by(name)
+  owed = @debt_of(name).map(debt => @rested(debt.battery, debt.as_of))
+  pack = owed else own
   @cabinet.insert(name, at, pack)
-  @riders.put(name, :deposited(at))
+  @riders.put(name, if owed is none { :deposited(at) } else { :carrying(own, @now, none) })
   @places.put(pack.id, :locker(at))
 }
 
@@ -226,21 +241,34 @@ pub fn World.remove(edit self, name: Name, at: Size) {
   }
 
   // A hold ends only when its rider has a battery again.
-  claim if fails { identical(self, old self) } else { @riders.get(name) is some(:carrying(_, _)) }
+  claim if fails {
+    identical(self, old self)
+  } else {
+    @riders.get(name) is some(:carrying(_, _, _))
+  }
 
   // A rider only ever takes out their own battery, or one that's fit for their trip.
   claim if succeeds {
     before = (old @cabinet.lockers)[at]
-    @riders.get(name) is some(:carrying(pack, _))
+    @riders.get(name) is some(:carrying(pack, _, _))
       and before.battery == pack
       and (before.held_for == name
         or any km: Km { is_for_trip(before, name, km) and pack.is_fit_for(km) })
   }
 
-  :deposited(deposited_at) = @rider(name) else fail Refusal.hands_full
-  prove deposited_at < @cabinet.lockers.size and @cabinet.lockers[deposited_at].held_for == name
-  pack = @cabinet.remove(name, at, deposited_at)
-  replace_row(edit @riders, name, :carrying(pack, @now))
+  var debt: Debt? = none
+  pack = match @rider(name) {
+    :deposited(deposited_at) => {
+      prove deposited_at < @cabinet.lockers.size and @cabinet.lockers[deposited_at].held_for == name
+      @cabinet.remove(name, at, deposited_at)
+    }
+    :carrying(battery, as_of, _) => {
+      debt = Debt { battery, as_of, locker: at }
+      @cabinet.remove_in_trade(name, at, battery.id)
+    }
+  }
+
+  replace_row(edit @riders, name, :carrying(pack, @now, debt))
   replace_row(edit @places, pack.id, :rider(name))
 }
 
@@ -359,10 +387,16 @@ pub fn World.set_battery(edit self, id: BatteryId, condition: Condition) {
 
   match @place_of(id) {
     :locker(at) => @reports.add(@now, @cabinet.set_battery(at, condition))
+    :rider(name) if @debt_of(name) is some(debt) and debt.battery.id == id => {
+      var pack = @rested(debt.battery, debt.as_of)
+      pack.set(condition)
+      changed = Debt { ..debt, battery: pack, as_of: @now }
+      @riders.put(name, :carrying(@carried_by(name), @now, changed))
+    }
     :rider(name) => {
       var pack = @carried_by(name)
       pack.set(condition)
-      @riders.put(name, :carrying(pack, @now))
+      @riders.put(name, :carrying(pack, @now, @debt_of(name)))
     }
   }
 }
@@ -384,7 +418,7 @@ pub fn World.tamper(edit self, at: Size, tampering: Tampering) {
   prove if @cabinet.lockers.get(at) is some(each)
       and each.battery is none
       and each.visit is some(visit) {
-    @riders.get(visit.rider) is some(:carrying(_, _))
+    @riders.get(visit.rider) is some(:carrying(_, _, _))
   }
 
   @reports.add(@now, @cabinet.tamper(at, tampering))
@@ -449,6 +483,7 @@ pub spec fn is_damaged(world: World, id: Int) -> Bool {
   place = world.places.get(id) else return false
   match place {
     :locker(at) => world.cabinet.lockers.get(at)?.battery is some(pack) and pack.damage is not none
-    :rider(name) => world.riders.get(name) is some(:carrying(pack, _)) and pack.damage is not none
+    :rider(name) =>
+      world.riders.get(name) is some(:carrying(pack, _, _)) and pack.damage is not none
   }
 }
