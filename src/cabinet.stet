@@ -214,7 +214,7 @@ pub fn Cabinet.close(edit self, name: Name, at: Size) -> List<Incident> {
     :close => {}
   }
 
-  incidents
+  incidents + @unreturned_report(at)
 }
 
 // ## Recovering
@@ -229,7 +229,7 @@ pub fn Cabinet.cancel(edit self, name: Name) -> List<Incident> {
 
   visited = @visited_by(name)
   @give_back(name)
-  if visited is some(at) { @quarantine_report(at) } else { [] }
+  if visited is some(at) { @quarantine_report(at) + @unreturned_report(at) } else { [] }
 }
 
 fn Cabinet.give_back(edit self, name: Name) {
@@ -298,6 +298,7 @@ pub fn Cabinet.tick(edit self) -> List<Incident> {
     visit = @lockers[at].tick() else continue
     incidents += @quarantine_report(at)
     incidents.push(@abandoned(at, visit, if visit.is_open { :left_open } else { :never_opened }))
+    incidents += @unreturned_report(at)
   }
 
   incidents
@@ -384,6 +385,12 @@ fn Cabinet.quarantine_report(self, at: Size) -> List<Incident> {
   }
 
   []
+}
+
+// Call this after a visit ends, since its rider may have left with both batteries.
+fn Cabinet.unreturned_report(self, at: Size) -> List<Incident> {
+  awaited = @lockers[at].awaits else return []
+  [:unreturned(awaited.rider, at, awaited.battery)]
 }
 
 fn Cabinet.abandoned(self, at: Size, visit: Visit, how: How) -> Incident {

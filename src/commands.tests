@@ -567,6 +567,25 @@ test "a damaged battery is taken in a trade, and quarantined however its door co
     == "locker=1 state=quarantined door=latched charger=off {spent} damage=wet"
 }
 
+test "a rider who runs out of time with both is reported as abandoning, and then as owing" {
+  var world = owing_after(["advance {each(60, 86_400)}", "cancel ann"])
+  expect world.send("reports").lines() == [
+    "ok count=2",
+    "report=1 time=60 kind=abandoned rider=ann locker=1 step=return how=left_open",
+    "report=2 time=60 kind=unreturned rider=ann locker=1 battery=B3",
+  ]
+}
+
+test "a cancel doesn't end a debt, and reports it once" {
+  var world = owing_after([])
+  for _ in 0..2 {
+    expect world.send("cancel ann") == "ok step=none {fresh} owes=B3"
+  }
+
+  expect world.send("reports")
+    == "ok count=1\nreport=1 time=0 kind=unreturned rider=ann locker=1 battery=B3"
+}
+
 // ## Everything at once
 // Three riders and a saboteur act at random, and the rules in NOTES.md are checked after each
 // request. The checks read only the replies, as the fleet's app would.

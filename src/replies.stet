@@ -114,5 +114,6 @@ fn incident_fields(incident: Incident) -> Text {
     :failed(name) => "kind=failed rider={name}"
     :quarantined(at, id, damage) =>
       "kind=quarantined locker={at + 1} battery=B{id} damage={damage.name}"
+    :unreturned(name, at, id) => "kind=unreturned rider={name} locker={at + 1} battery=B{id}"
   }
 }

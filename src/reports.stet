@@ -11,6 +11,7 @@ pub type Incident =
   | abandoned(Abandonment)
   | failed(rider: Name)  // The swap had begun, and the cabinet couldn't finish it.
   | quarantined(locker: Size, battery: BatteryId, damage: Damage)
+  | unreturned(rider: Name, locker: Size, battery: BatteryId)  // A visit ended with it still owed.
 
 pub data Abandonment {
   rider: Name,
