@@ -140,6 +140,12 @@ pub fn Cabinet.start_trade(edit self, name: Name, km: Km) {
   @lockers[replacement].offer_trade(name, km)
 }
 
+pub fn Cabinet.start_return(edit self, name: Name) {
+  if @visited_by(name) is not none { fail Refusal.in_progress }
+  at = @awaiting(name) else fail Refusal.nothing_owed
+  @lockers[at].start_return(name)
+}
+
 pub fn Cabinet.open(edit self, name: Name, at: Size) {
   @check_exists(at)
   @lockers[at].open(name)

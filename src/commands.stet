@@ -133,6 +133,7 @@ fn act(edit world: World, name: Name, action: Action) {
     :ride(km) => world.ride(name, km)
     :swap(km) => world.start_swap(name, km)
     :trade(km) => world.start_trade(name, km)
+    :hand_back => world.start_return(name)
     :open(at) => world.open(name, at)
     :insert(at) => world.insert(name, at)
     :remove(at) => world.remove(name, at)

@@ -70,6 +70,9 @@ test "a bad request is told why" {
     ("trade ann 0", "bad_arguments"),
     ("trade cem 1001", "bad_arguments"),
     ("trade cem 1000", "no_such_rider"),
+    ("return", "bad_arguments"),
+    ("return ann 1", "bad_arguments"),
+    ("return cem", "no_such_rider"),
     ("cancel cem", "no_such_rider"),
     ("battery 1", "bad_arguments"),
     ("battery B6", "no_such_battery"),
@@ -584,6 +587,47 @@ test "a cancel doesn't end a debt, and reports it once" {
 
   expect world.send("reports")
     == "ok count=1\nreport=1 time=0 kind=unreturned rider=ann locker=1 battery=B3"
+}
+
+// ## Coming back
+
+test "a return is refused to a rider who's at a locker, and then to one who owes nothing" {
+  var world = full_cabinet_after([])
+  expect world.send("return ann") == "err nothing_owed"
+  for line in ["trade ann 40", "open ann 1", "remove ann 1", "insert ann 1"] {
+    world.play([line])
+    expect world.send("return ann") == "err in_progress"
+  }
+
+  world.play(["close ann 1"])
+  expect world.send("return ann") == "err nothing_owed"
+}
+
+test "a jam neither refuses a return nor ends it" {
+  ridden = "battery=B1 charge=87 range=70 health=99 temp=29"
+  var world = owing_after(["advance 60", "ride ann 10"])
+  expect world.send("jam 1") == "ok locker=1 state=awaiting door=jammed charger=off rider=ann"
+  expect world.send("return ann")
+    == "ok step=return locker=1 door=unlatched seconds=60 {ridden} owes=B3"
+  expect world.send("return ann") == "err in_progress"
+
+  if each(false, true) { world.play(["jam 1"]) }
+  expect world.at_locker("insert", "ann", 1) == "ok step=none {ridden}"
+  expect world.send("reports 2") == "ok count=0"
+  expect world.locker_line(1) == "locker=1 state=hot door=jammed charger=off {cooler}"
+}
+
+test "each return that ends without the battery is reported again" {
+  var world = owing_after(["cancel ann", "return ann", "open ann 1", "close ann 1"])
+  world.play(["return ann", "cancel ann", "return ann", "advance 60"])
+  expect world.send("reports 1").lines() == [
+    "ok count=5",
+    "report=2 time=0 kind=abandoned rider=ann locker=1 step=return how=closed_early",
+    "report=3 time=0 kind=unreturned rider=ann locker=1 battery=B3",
+    "report=4 time=0 kind=unreturned rider=ann locker=1 battery=B3",
+    "report=5 time=60 kind=abandoned rider=ann locker=1 step=return how=never_opened",
+    "report=6 time=60 kind=unreturned rider=ann locker=1 battery=B3",
+  ]
 }
 
 // ## Everything at once

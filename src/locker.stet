@@ -186,6 +186,13 @@ pub fn Locker.offer_trade(edit self, name: Name, km: Km) {
   @visit = Visit { rider: name, step: :trade(km) }
 }
 
+// This uses the backup release, which works even if the latch is jammed.
+pub fn Locker.start_return(edit self, name: Name) {
+  require @awaits?.rider == name and @visit is none
+
+  @visit = Visit { rider: name, step: :hand_back }
+}
+
 // Shuts the door if this rider is here, and unlatches it if their own battery is inside and
 // healthy. That uses the backup release, which works even if the latch is jammed.
 pub fn Locker.give_back(edit self, name: Name) {
@@ -296,7 +303,7 @@ pub fn Locker.tamper(edit self, tampering: Tampering) -> Visit? {
   match tampering {
     :jam => {
       @is_jammed = true
-      if @visit is some(visit) and not visit.is_open and visit.step is not :take_back {
+      if @visit is some(visit) and not visit.is_open and visit.step is not :take_back | :hand_back {
         return @visit.take()
       }
     }

@@ -21,6 +21,7 @@ pub type Action =
   | ride(Km)
   | swap(Km)
   | trade(Km)
+  | hand_back  // The request `return`.
   | open(locker: Size)
   | insert(locker: Size)
   | remove(locker: Size)
@@ -34,6 +35,7 @@ pub fn parse(line: [u8]) -> Request {
     ["ride", name, km] => :act(parse_name(name), :ride(parse_km(km)))
     ["swap", name, km] => :act(parse_name(name), :swap(parse_km(km)))
     ["trade", name, km] => :act(parse_name(name), :trade(parse_km(km)))
+    ["return", name] => :act(parse_name(name), :hand_back)
     ["open", name, number] => :act(parse_name(name), :open(parse_locker(number)))
     ["insert", name, number] => :act(parse_name(name), :insert(parse_locker(number)))
     ["remove", name, number] => :act(parse_name(name), :remove(parse_locker(number)))
@@ -54,9 +56,9 @@ pub fn parse(line: [u8]) -> Request {
 }
 
 fn is_command(word: Str) -> Bool {
-  word is "join" | "ride" | "swap" | "trade" | "open" | "insert" | "remove" | "close" | "cancel"
-    | "status" | "lockers" | "battery" | "reports" | "advance" | "set" | "jam" | "break_charger"
-    | "repair"
+  word is "join" | "ride" | "swap" | "trade" | "return" | "open" | "insert" | "remove" | "close"
+    | "cancel" | "status" | "lockers" | "battery" | "reports" | "advance" | "set" | "jam"
+    | "break_charger" | "repair"
 }
 
 fn valid<T>(take argument: T?) -> T { argument else fail Refusal.bad_arguments }

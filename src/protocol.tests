@@ -5,6 +5,7 @@ fn line_for(request: Request) -> Text {
     :act(name, :ride(km)) => "ride {name} {km}"
     :act(name, :swap(km)) => "swap {name} {km}"
     :act(name, :trade(km)) => "trade {name} {km}"
+    :act(name, :hand_back) => "return {name}"
     :act(name, :open(at)) => "open {name} {at + 1}"
     :act(name, :insert(at)) => "insert {name} {at + 1}"
     :act(name, :remove(at)) => "remove {name} {at + 1}"

@@ -215,6 +215,11 @@ pub fn World.start_trade(edit self, name: Name, km: Km) {
   @cabinet.start_trade(name, km)
 }
 
+pub fn World.start_return(edit self, name: Name) {
+  @check_joined(name)
+  @cabinet.start_return(name)
+}
+
 pub fn World.open(edit self, name: Name, at: Size) {
   @check_joined(name)
   @cabinet.open(name, at)
