@@ -653,15 +653,23 @@ fn World.locker_lines(edit self) -> List<Text> {
 fn World.statuses(edit self) -> List<Text> { names.map(name => @send("status {name}")) }
 
 // What a rider who follows the cabinet's directions would do next.
-fn next_move(name: Str, status: Str) -> Text {
+fn next_move(name: Str, status: Str, may_trade: Bool) -> Text {
   step = field(status, "step")
-  if step == "none" { return "swap {name} {1 + Sim.below(70)}" }
+  if step == "none" {
+    if field(status, "owes") != "" { return "return {name}" }
+    command = if may_trade { sim.one_of(["swap", "trade"]) } else { "swap" }
+    return "{command} {name} {1 + Sim.below(70)}"
+  }
 
   has_battery = field(status, "battery") != ""
   verb = if field(status, "door") != "open" {
     "open"
   } else if step == "deposit" {
     if has_battery { "insert" } else { "close" }
+  } else if step == "trade" {
+    "remove"
+  } else if step == "return" {
+    "insert"
   } else {
     if has_battery { "close" } else { "remove" }
   }
@@ -669,7 +677,7 @@ fn next_move(name: Str, status: Str) -> Text {
   "{verb} {name} {field(status, "locker")}"
 }
 
-fn random_request(statuses: [Text]) -> Text {
+fn random_request(statuses: [Text], may_trade: Bool) -> Text {
   who = Sim.below(names.size)
   name = names[who]
   (at, id) = (1 + Sim.below(locker_count), 1 + Sim.below(battery_count))
@@ -682,20 +690,23 @@ fn random_request(statuses: [Text]) -> Text {
     8 => "set B{id} {sim.one_of(["damage wet", "temp 44", "temp 45", "charge 100"])}"
     9 => "{sim.one_of(["jam", "break_charger"])} {at}"
     10 | 11 => "repair {at}"
-    else => next_move(name, statuses[who])
+    12 if may_trade => "{sim.one_of(["swap", "trade"])} {name} {1 + Sim.below(70)}"
+    13 if may_trade => "return {name}"
+    else => next_move(name, statuses[who], may_trade)
   }
 }
 
 fn check_offers(lockers: [Text], trips: Map<Text, Int>) {
   for line in lockers {
-    if field(line, "state") != "collect" { continue }
+    if field(line, "state") is not "collect" | "trade" { continue }
     expect field(line, "damage") == "" and number(line, "temp") < 45
     expect number(line, "range") >= trips[field(line, "rider")] * 6 / 5
   }
 }
 
 fn check_batteries(lockers: [Text], statuses: [Text]) {
-  seen = (lockers + statuses).map(line => field(line, "battery")).filter(id => id != "")
+  owed = statuses.map(line => field(line, "owes"))
+  seen = ((lockers + statuses).map(line => field(line, "battery")) + owed).filter(id => id != "")
   expect seen.sorted() == List.filled_by(battery_count, at => "B{at + 1}")
 }
 
@@ -708,6 +719,24 @@ fn check_take_back(current: World, name: Str, last_carried: Str) {
   }
 
   expect field(trial.send("status {name}"), "battery") == last_carried
+}
+
+fn check_debt(current: World, name: Str, status: Str) {
+  owed = field(status, "owes")
+  if owed == "" { return }
+
+  var trial = copy current
+  for command in ["swap", "trade"] { expect trial.send("{command} {name} 1").starts_with("err ") }
+  visit: Text = if field(status, "step") == "none" { trial.send("return {name}") } else { status }
+  at = number(visit, "locker")
+  if field(visit, "door") != "open" { trial.play(["open {name} {at}"]) }
+  for other in 1..=locker_count {
+    expect trial.send("remove {name} {other}") == "err hands_full"
+  }
+
+  trial.play(["insert {name} {at}", "close {name} {at}"])
+  expect number(trial.send("battery {owed}"), "locker") == at
+  expect field(trial.send("status {name}"), "owes") == ""
 }
 
 fn check_quarantine(request: Str, before: [Text], after: [Text]) {
@@ -737,7 +766,7 @@ fn check_failure_reports(request: Str, before: [Text], after: [Text], reported: 
   var failures = 0
   for at, name in names {
     if after[at] != before[at]
-        and field(before[at], "step") is "deposit" | "collect"
+        and field(before[at], "step") is "deposit" | "collect" | "trade"
         and field(after[at], "step") is "none" | "take_back"
         and request != "cancel {name}"
         and not reported.contains(" kind=abandoned rider={name} ") {
@@ -747,6 +776,18 @@ fn check_failure_reports(request: Str, before: [Text], after: [Text], reported: 
   }
 
   expect reported.count(" kind=failed ") == failures
+}
+
+fn check_unreturned_reports(before: [Text], after: [Text], reported: Str) {
+  var ended = 0
+  for at, name in names {
+    if field(before[at], "step") != "return" or field(after[at], "step") != "none" { continue }
+    ended += 1
+    debt = "locker={field(before[at], "locker")} battery={field(before[at], "owes")}"
+    expect reported.contains(" kind=unreturned rider={name} {debt}")
+  }
+
+  expect reported.count(" kind=unreturned ") == ended
 }
 
 fn check_walking_away(current: World, statuses: [Text], last_report: Int) {
@@ -761,44 +802,50 @@ fn check_walking_away(current: World, statuses: [Text], last_report: Int) {
   }
 }
 
-test "the rules hold, whatever riders do and whatever breaks" {
-  simulate(() => {
-    var current = World(locker_count, 3)
-    var trips = Map<Text, Int>(), last_carried = Map<Text, Text>(), last_report = 0
-    for name in names {
-      last_carried[name] = field(current.send("join {name}"), "battery")
+fn act_at_random(may_trade: Bool) {
+  var current = World(locker_count, 3)
+  var trips = Map<Text, Int>(), last_carried = Map<Text, Text>(), last_report = 0
+  for name in names {
+    last_carried[name] = field(current.send("join {name}"), "battery")
+  }
+
+  var lockers = current.locker_lines(), statuses = current.statuses()
+  for turn in 0..200 {
+    request = random_request(statuses, may_trade)
+    is_accepted = current.send(request).starts_with("ok")
+    if is_accepted and request.words().list() is ["swap" | "trade", name, km] {
+      trips[name] = km.to_int() else panic("the distance is a number")
     }
 
-    var lockers = current.locker_lines(), statuses = current.statuses()
-    for turn in 0..200 {
-      request = random_request(statuses)
-      is_accepted = current.send(request).starts_with("ok")
-      if is_accepted and request.words().list() is ["swap", name, km] {
-        trips[name] = km.to_int() else panic("the distance is a number")
-      }
-
-      lockers_before = replace(edit lockers, current.locker_lines())
-      statuses_before = replace(edit statuses, current.statuses())
-      reported = current.send("reports {last_report}")
-      new_reports = number(reported, "count")
-      last_report += new_reports
-      if not is_accepted {
-        expect lockers == lockers_before and statuses == statuses_before and new_reports == 0
-        if turn > 0 { continue }  // This state has been checked already.
-      }
-
-      for at, name in names {
-        carried = field(statuses[at], "battery")
-        if carried != "" { last_carried[name] = carried }
-        check_take_back(current, name, last_carried[name])
-      }
-
-      check_offers(lockers, trips)
-      check_batteries(lockers, statuses)
-      check_quarantine(request, lockers_before, lockers)
-      check_quarantine_reports(lockers_before, lockers, reported)
-      check_failure_reports(request, statuses_before, statuses, reported)
-      check_walking_away(current, statuses, last_report)
+    lockers_before = replace(edit lockers, current.locker_lines())
+    statuses_before = replace(edit statuses, current.statuses())
+    reported = current.send("reports {last_report}")
+    new_reports = number(reported, "count")
+    last_report += new_reports
+    if not is_accepted {
+      expect lockers == lockers_before and statuses == statuses_before and new_reports == 0
+      if turn > 0 { continue }  // This state has been checked already.
     }
-  })
+
+    for at, name in names {
+      carried = field(statuses[at], "battery")
+      if carried != "" { last_carried[name] = carried }
+      check_take_back(current, name, last_carried[name])
+      check_debt(current, name, statuses[at])
+    }
+
+    check_offers(lockers, trips)
+    check_batteries(lockers, statuses)
+    check_quarantine(request, lockers_before, lockers)
+    check_quarantine_reports(lockers_before, lockers, reported)
+    check_failure_reports(request, statuses_before, statuses, reported)
+    check_unreturned_reports(statuses_before, statuses, reported)
+    check_walking_away(current, statuses, last_report)
+  }
 }
+
+test "the rules hold, whatever riders do and whatever breaks" {
+  simulate(() => act_at_random(may_trade: false))
+}
+
+test "the rules hold when riders trade as well" { simulate(() => act_at_random(may_trade: true)) }

@@ -144,6 +144,31 @@ test "of riders who race for one battery, one gets it and the others get their o
   })
 }
 
+test "of riders who race to trade at a full cabinet, each battery goes to one" {
+  with_server(["--lockers", "2", "--batteries", "2"], () => {
+    for number in 0..3 { _ = send("rider-{number}", "join rider-{number}") }
+
+    replies = simulate(only: [], () => {
+      tasks.map_index(3, number => {
+        name = "rider-{number}"
+        var reply = send(name, "trade {name} 5")
+        for locker in 1..=2 {
+          if not reply.starts_with("ok step=trade locker={locker} ") { continue }
+          for verb in ["open", "remove", "close"] { reply = send(name, "{verb} {name} {locker}") }
+        }
+
+        reply
+      })
+    })
+
+    for start in ["ok step=none battery=B1 ", "ok step=none battery=B2 ", "err no_replacement"] {
+      expect replies.count(reply => reply.starts_with(start)) == 1
+    }
+
+    expect send("fleet", "lockers").count(" state=awaiting ") == 2
+  })
+}
+
 test "bad arguments keep the connection, and a line that isn't a command closes it" {
   with_server([], () => {
     expect send("app", "lockers 1") == "err bad_arguments"

@@ -1,5 +1,6 @@
 // Runs the built server at its largest: 100 lockers, 100,000 riders, more reports than it keeps,
-// the longest wait, and many riders swapping at once. PROGRAM is its path, and PORT a free port.
+// the longest wait, and many riders swapping or trading at once. PROGRAM is its path, and PORT a
+// free port.
 import exec
 import net
 import settings
@@ -52,6 +53,14 @@ fn swap_battery(port: net.Port, name: Str) -> Text {
   field(status, "battery")
 }
 
+// The rider leaves with both batteries. Returns the locker that awaits them.
+fn start_owing(port: net.Port, name: Str) -> Text {
+  var client = Client(port)
+  locker = field(client.ask("trade {name} 30", "ok step=trade"), "locker")
+  for verb in ["open", "remove", "close"] { _ = client.ask("{verb} {name} {locker}") }
+  locker
+}
+
 fn main() {
   program = Env.get("PROGRAM") else panic("PROGRAM isn't set")
   port = settings.port("PORT") else panic("PORT isn't set")
@@ -88,6 +97,16 @@ fn main() {
   for number in 2..102 { _ = client.read("report={number} time=0 kind=abandoned ") }
   _ = client.ask("reports 100000", "ok count=1")
   _ = client.read("report=100001 time=60 kind=abandoned rider=r0 ")
+
+  // All 75 batteries go out in trades, and their riders come back a day later.
+  awaiting = tasks.map_index(75, max_tasks: 25, rider => start_owing(port, "r{rider}"))
+  if Set.of(awaiting).size != 75 { panic("two riders traded at the same locker") }
+  _ = client.ask("advance 86400")
+  _ = client.ask("trade r75 1", "err no_replacement")
+  for rider, locker in awaiting {
+    _ = client.ask("return r{rider}", "ok step=return locker={locker} ")
+    for verb in ["open", "insert", "close"] { _ = client.ask("{verb} r{rider} {locker}") }
+  }
 
   if exec.stop(server, :term, 10s) is not :exited(0) { panic("the server didn't stop cleanly") }
 }
