@@ -188,9 +188,10 @@ pub fn World.join(edit self, name: Name) {
 }
 
 pub fn World.ride(edit self, name: Name, km: Km) {
-  var pack = @carried_by(name)
+  :carrying(last_seen, as_of, debt) = @rider(name) else fail Refusal.hands_empty
+  var pack = @rested(last_seen, as_of)
   pack.ride(km)
-  @riders.put(name, :carrying(pack, @now, @debt_of(name)))
+  @riders.put(name, :carrying(pack, @now, debt))
 }
 
 // ## At the cabinet
