@@ -23,7 +23,25 @@ pub type Cabinet { pub readonly lockers: List<Locker> }
       if @lockers[a].held_for is some(name) and @lockers[b].held_for == name { a == b }
     }
   }
-  // Only a rider's hands move a battery, or end its hold.
+  // A rider who owes a battery has nothing to do with any locker but the one that awaits it.
+  claim every a in 0..@lockers.size {
+    every b in 0..@lockers.size {
+      if @lockers[a].awaits is some(awaited) and a != b {
+        not @lockers[b].is_visited_by(awaited.rider)
+          and @lockers[b].held_for != awaited.rider
+          and @lockers[b].awaits?.rider != awaited.rider
+      }
+    }
+  }
+  // Nothing is held for a rider who's trading, or who has only the door left to close.
+  claim every a in 0..@lockers.size {
+    every b in 0..@lockers.size {
+      if @lockers[a].visit is some(visit) and visit.step is :trade(_) | :close {
+        @lockers[b].held_for != visit.rider
+      }
+    }
+  }
+  // Only a rider's hands move a battery, or end a hold or a debt.
   claim every method except [insert, remove, remove_in_trade] {
     every at in 0..@lockers.size { has_same_custody((old @lockers)[at], @lockers[at]) }
   }
@@ -31,15 +49,15 @@ pub type Cabinet { pub readonly lockers: List<Locker> }
     every at, before in old @lockers { keeps_quarantine(before, @lockers[at]) }
   }
   // A swap keeps its rider and its trip from one locker to the next.
-  claim every method except [start_swap, offer_or_give_back, reroute] {
+  claim every method except [start_swap, start_trade, offer_or_give_back, reroute] {
     every name: Name {
       every km: Km {
         if is_swapping(self, name, km) { is_swapping(old self, name, km) }
       }
     }
   }
-  // Only a new swap or a jam sends a rider to an empty locker.
-  claim every method except [start_swap, remove, reroute, tamper] {
+  // Only a new swap, a return or a jam sends a rider to an empty locker.
+  claim every method except [start_swap, start_return, remove, remove_in_trade, reroute, tamper] {
     every at, now in @lockers {
       if now.visit is some(visit) and now.battery is none {
         (old @lockers)[at].is_visited_by(visit.rider)
@@ -134,6 +152,8 @@ pub fn Cabinet.start_swap(edit self, name: Name, km: Km) {
 
 // A trade needs no empty locker, since the rider's battery goes where the replacement was.
 pub fn Cabinet.start_trade(edit self, name: Name, km: Km) {
+  claim if succeeds { is_offering_trade(self, name, km) }
+
   @check_may_start(name)
   if @holding_for(name) is not none { fail Refusal.hands_empty }
   replacement = @replacement(km) else fail Refusal.no_replacement
@@ -229,8 +249,8 @@ pub fn Cabinet.close(edit self, name: Name, at: Size) -> List<Incident> {
 pub fn Cabinet.cancel(edit self, name: Name) -> List<Incident> {
   claim reports_quarantines(old self, self, result)
   claim has_no_abandonment(result)
-  claim if (old @lockers).all(each => each.held_for != name or each.battery?.damage is none) {
-    result.is_empty()
+  claim result.is_empty() or any each in old @lockers {
+    each.is_visited_by(name) and (each.battery?.damage is not none or each.awaits is not none)
   }
 
   visited = @visited_by(name)
@@ -251,7 +271,7 @@ fn Cabinet.give_back(edit self, name: Name) {
 }
 
 fn Cabinet.offer_or_give_back(edit self, name: Name, km: Km) -> List<Incident> {
-  proved require @visited_by(name) is none
+  proved require @visited_by(name) is none and @awaiting(name) is none
   claim reports_quarantines(old self, self, result)
   claim has_no_abandonment(result)
   claim keeps_other_visits(old self, self, none)
@@ -348,16 +368,24 @@ pub fn Cabinet.tamper(edit self, at: Size, tampering: Tampering) -> List<Inciden
 
   @check_exists(at)
   ended = @lockers[at].tamper(tampering) else return []
+
+  // Only a jam ends a visit, so the rider can't be sent back here.
+  prove @lockers[at].is_jammed and @lockers[at].held_for is none and @lockers[at].visit is none
   @reroute(ended)
 }
 
 // Sends a rider elsewhere, when a fault has ended their visit.
 fn Cabinet.reroute(edit self, visit: Visit) -> List<Incident> {
-  proved require @visited_by(visit.rider) is none
+  proved require @visited_by(visit.rider) is none and @awaiting(visit.rider) is none
+  proved require if visit.step is :trade(_) { @holding_for(visit.rider) is none }
   claim reports_quarantines(old self, self, result)
   claim has_no_abandonment(result)
   claim keeps_other_visits(old self, self, none)
   claim goes_on_or_fails(visit, self, result)
+  claim every at, before in old @lockers {
+    if before.is_jammed and before.held_for is none { @lockers[at].visit == before.visit }
+  }
+
   claim every at, now in @lockers {
     if now.visit is some(next) and now.battery is none and (old @lockers)[at].visit != next {
       next.rider == visit.rider and visit.step is :deposit(_)
@@ -418,7 +446,8 @@ spec fn is_best_for(cabinet: Cabinet, chosen: Int, km: Km) -> Bool {
 // Any locker that has just been unlatched to offer its battery was the best choice.
 pub spec fn makes_best_offers(before: Cabinet, after: Cabinet) -> Bool {
   every at, each in after.lockers {
-    if each.visit?.step is some(:collect(km)) and before.lockers.get(at)?.visit is none {
+    if each.visit?.step is some(:collect(km) | :trade(km))
+        and before.lockers.get(at)?.visit is none {
       is_best_for(after, at, km)
     }
   }
@@ -439,8 +468,8 @@ spec fn reports_quarantines(before: Cabinet, after: Cabinet, incidents: [Inciden
   }
 }
 
-// A swap goes on at some locker, or else there's none to go to and it's reported as failed. A rider
-// who has handed in a healthy battery is then sent to take it back.
+// A swap or a trade goes on at some locker, or else there's none to go to and it's reported as
+// failed. A rider who has handed in a healthy battery is then sent to take it back.
 pub spec fn goes_on_or_fails(visit: Visit, after: Cabinet, incidents: [Incident]) -> Bool {
   has_failed = incidents.last() == :failed(visit.rider)
   match visit.step {
@@ -450,10 +479,16 @@ pub spec fn goes_on_or_fails(visit: Visit, after: Cabinet, incidents: [Incident]
       or (has_failed
         and after.lockers.all(each => not each.can_offer(km))
         and is_giving_back(after, visit.rider))
-    :trade(km) => is_swapping(after, visit.rider, km)
+    :trade(km) => (any each in after.lockers { each.visit == visit })
+      or is_offering_trade(after, visit.rider, km)
       or (has_failed and after.lockers.all(each => not each.can_offer(km)))
     :take_back | :hand_back | :close => true
   }
+}
+
+// Some door has just been unlatched for this rider to trade at.
+pub spec fn is_offering_trade(cabinet: Cabinet, name: Name, km: Km) -> Bool {
+  any each in cabinet.lockers { each.visit == Visit { rider: name, step: :trade(km) } }
 }
 
 // If the cabinet holds a healthy battery for this rider, its door has just been unlatched for them.
@@ -494,7 +529,7 @@ spec fn has_no_abandonment(incidents: [Incident]) -> Bool {
   }
 }
 
-// Whether this rider is waiting to hand in or collect a battery, for a trip of this length.
+// Whether this rider is waiting to hand in, collect or trade a battery, for a trip of this length.
 pub spec fn is_swapping(cabinet: Cabinet, name: Name, km: Km) -> Bool {
   any each in cabinet.lockers { is_for_trip(each, name, km) }
 }

@@ -24,10 +24,10 @@ pub fn run(edit world: World, request: Request) -> Text {
     shared_state.Table.remove,
   ]
 
-  // **Trips.** The trip on record is the one in the rider's latest `swap` that was accepted.
+  // **Trips.** The trip on record is the one in the rider's latest accepted `swap` or `trade`.
   claim every name: Name {
     every km: Km {
-      if succeeds and request is :act(asker, :swap(asked)) and asker == name {
+      if succeeds and request is :act(asker, :swap(asked) | :trade(asked)) and asker == name {
         is_swapping(world.cabinet, name, km) == (km == asked)
       } else if is_swapping(world.cabinet, name, km) {
         is_swapping(old world.cabinet, name, km)

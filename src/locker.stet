@@ -56,9 +56,9 @@ pub spec fn keeps_quarantine(before: Locker, after: Locker) -> Bool {
   }
 }
 
-// Both have the same battery, held for the same rider.
+// Both have the same battery, held for the same rider, or await the same one.
 pub spec fn has_same_custody(a: Locker, b: Locker) -> Bool {
-  a.battery?.id == b.battery?.id and a.held_for == b.held_for
+  a.battery?.id == b.battery?.id and a.held_for == b.held_for and a.awaits == b.awaits
 }
 
 // Whether this rider is at the locker in a swap or a trade for a trip of this length.

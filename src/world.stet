@@ -8,8 +8,8 @@ import ./cabinet {
   new_quarantines,
 }
 import ./locker {
-  Tampering, Visit, given_back, has_same_custody, is_for_trip, is_safe_to_charge, is_unfinished,
-  visit_after, keeps_quarantine,
+  Awaited, Tampering, Visit, given_back, has_same_custody, is_for_trip, is_safe_to_charge,
+  is_unfinished, visit_after, keeps_quarantine,
 }
 import ./refusal { Refusal }
 import ./reports { Reports, times_abandoned, times_quarantined }
@@ -38,7 +38,8 @@ pub type World {
   }
   claim every id: Int {
     if @places.get(id) is some(:rider(name)) {
-      @riders.get(name) is some(:carrying(pack, _, _)) and pack.id == id
+      @riders.get(name) is some(:carrying(pack, _, debt))
+        and (pack.id == id or debt?.battery.id == id)
     }
   }
   claim every at in 0..@cabinet.lockers.size {
@@ -51,6 +52,13 @@ pub type World {
       @places.get(pack.id) is some(:rider(place)) and place == name
     }
   }
+  claim every name: Name {
+    if @riders.get(name) is some(:carrying(pack, _, some(debt))) {
+      debt.battery.id != pack.id
+        and @places.get(debt.battery.id) is some(:rider(place))
+        and place == name
+    }
+  }
   // **Holds.** A rider with empty hands has a battery held for them, and nobody else has.
   claim every name: Name {
     if @riders.get(name) is some(:deposited(at)) {
@@ -60,6 +68,20 @@ pub type World {
   claim every at in 0..@cabinet.lockers.size {
     if @cabinet.lockers[at].held_for is some(name) {
       @riders.get(name) is some(:deposited(place)) and place == at
+    }
+  }
+  // **Debts.** A locker awaits each battery that's owed, and no other.
+  claim every name: Name {
+    if @riders.get(name) is some(:carrying(_, _, some(debt))) {
+      debt.as_of <= @now
+        and debt.locker < @cabinet.lockers.size
+        and @cabinet.lockers[debt.locker].awaits
+          == Awaited { rider: name, battery: debt.battery.id }
+    }
+  }
+  claim every at in 0..@cabinet.lockers.size {
+    if @cabinet.lockers[at].awaits is some(awaited) {
+      @riders.get(awaited.rider) is some(:carrying(_, _, some(debt))) and debt.locker == at
     }
   }
   // A rider is only let into an empty locker with a battery in their hands.
@@ -79,7 +101,7 @@ pub type World {
   }
   // These pass the cabinet's own claims on to the world's callers.
   claim every method { @cabinet.lockers.size == (old @cabinet.lockers).size }
-  claim every method except [start_swap] {
+  claim every method except [start_swap, start_trade] {
     every name: Name {
       every km: Km {
         if is_swapping(@cabinet, name, km) { is_swapping(old @cabinet, name, km) }
@@ -204,6 +226,7 @@ pub fn World.start_swap(edit self, name: Name, km: Km) {
   claim succeeds
     == old (@riders.has(name)
       and @cabinet.visited_by(name) is none
+      and @debt_of(name) is none
       and @cabinet.lockers.any(each => each.can_offer(km))
       and @cabinet.lockers.any(each => each.is_vacant() or each.held_for == name))
 
@@ -489,7 +512,10 @@ pub spec fn is_damaged(world: World, id: Int) -> Bool {
   place = world.places.get(id) else return false
   match place {
     :locker(at) => world.cabinet.lockers.get(at)?.battery is some(pack) and pack.damage is not none
-    :rider(name) =>
-      world.riders.get(name) is some(:carrying(pack, _, _)) and pack.damage is not none
+    :rider(name) => match world.riders.get(name) {
+      some(:carrying(_, _, some(debt))) if debt.battery.id == id => debt.battery.damage is not none
+      some(:carrying(pack, _, _)) => pack.damage is not none
+      else => false
+    }
   }
 }
