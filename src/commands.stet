@@ -75,6 +75,22 @@ pub fn run(edit world: World, request: Request) -> Text {
     }
   }
 
+  // **Debts.** A rider who owes a battery gets no other, and its locker waits until it's put in.
+  claim every at, before in old world.cabinet.lockers {
+    if before.awaits is some(awaited) {
+      after = world.cabinet.lockers[at]
+      if succeeds and request is :act(name, action) and name == awaited.rider {
+        match action {
+          :swap(_) | :trade(_) | :remove(_) => false
+          :insert(_) => after.battery?.id == awaited.battery and after.held_for is none
+          else => after.awaits == awaited
+        }
+      } else {
+        after.awaits == awaited
+      }
+    }
+  }
+
   // **Visits.** Nobody else's request ends a rider's visit or changes its time, unless it moves the
   // clock or breaks something in that locker. They only get more time there to take their own back.
   claim every at, before in old world.cabinet.lockers {
@@ -121,6 +137,7 @@ spec fn is_own_doing(before: Visit, action: Action, after: Visit?) -> Bool {
 }
 
 fn act(edit world: World, name: Name, action: Action) {
+  claim if fails { identical(world, old world) } else { world.rider(name) succeeds }
   claim every at, before in old world.cabinet.lockers {
     if before.visit is some(visit) {
       after = world.cabinet.lockers[at].visit

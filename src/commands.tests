@@ -1,5 +1,5 @@
 import sim
-import ./world { can_swap, can_take_back }
+import ./world { can_hand_back, can_swap, can_take_back }
 
 // Handles a request as talk.stet does. It needs no draft, since a refusal changes nothing.
 fn World.send(edit self, line: Str) -> Text {
@@ -200,6 +200,10 @@ test "the proved journeys start from states that riders really reach" {
   expect can_take_back(held, "ann", 3)
   held.play(["advance 60", "jam 5"])
   expect can_swap(held, "ann", 66)
+
+  owing = owing_after([each("advance 0", "advance 86400"), "jam 1", "set B3 temp 90"])
+  :carrying(_, _, some(debt)) = owing.rider("ann") else panic("she owes a battery")
+  expect can_hand_back(owing, "ann", debt)
 }
 
 // ## Time

@@ -84,3 +84,28 @@ fn ask_for_own(edit world: World, name: Name, at: Size) {
 
   world.cancel(name)
 }
+
+// **Handing back.** Whatever state the cabinet is in, a rider who owes a battery can put it in the
+// locker that awaits it, and keep the other.
+pub fn can_hand_back(take world: World, name: Name, debt: Debt) -> Bool {
+  require world.debt_of(name) == debt
+  claim succeeds and result
+
+  at = debt.locker
+  kept = world.carried_by(name)
+  if world.cabinet.visited_by(name) is none { world.start_return(name) }
+
+  // If they were at a locker already, it can only have been this one.
+  prove world.cabinet.lockers[at].visit is some(visit)
+    and visit.rider == name
+    and visit.step is :hand_back
+  if world.cabinet.lockers[at].visit?.is_open == false { world.open(name, at) }
+  prove world.cabinet.lockers[at].visit is some(visit)
+    and visit.rider == name
+    and visit.step is :hand_back
+    and visit.is_open
+  world.insert(name, at)
+  world.rider(name) is :carrying(in_hand, _, none)
+    and in_hand == kept
+    and world.cabinet.lockers[at].battery?.id == debt.battery.id
+}

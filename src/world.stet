@@ -240,6 +240,8 @@ pub fn World.start_trade(edit self, name: Name, km: Km) {
 }
 
 pub fn World.start_return(edit self, name: Name) {
+  claim succeeds == old (@debt_of(name) is not none and @cabinet.visited_by(name) is none)
+
   @check_joined(name)
   @cabinet.start_return(name)
 }
@@ -283,6 +285,14 @@ pub fn World.remove(edit self, name: Name, at: Size) {
       and before.battery == pack
       and (before.held_for == name
         or any km: Km { is_for_trip(before, name, km) and pack.is_fit_for(km) })
+  }
+
+  // One who had a battery already then owes it to this locker, and one who hadn't owes nothing.
+  claim if succeeds {
+    @debt_of(name) == match (old @riders).get(name) {
+      some(:carrying(battery, as_of, _)) => Debt { battery, as_of, locker: at }
+      else => none
+    }
   }
 
   var debt: Debt? = none
