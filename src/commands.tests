@@ -1,5 +1,5 @@
 import sim
-import ./world { can_hand_back, can_swap, can_take_back }
+import ./world { can_hand_back, can_swap, can_take_back, can_trade }
 
 // Handles a request as talk.stet does. It needs no draft, since a refusal changes nothing.
 fn World.send(edit self, line: Str) -> Text {
@@ -195,6 +195,7 @@ test "a rider who leaves the replacement where it is may ask for another" {
 
 test "the proved journeys start from states that riders really reach" {
   expect can_swap(world_after(["ride ann 40"]), "ann", 66)
+  expect can_trade(full_cabinet_after([]), "ann", 66)
 
   var held = world_partway(4)
   expect can_take_back(held, "ann", 3)

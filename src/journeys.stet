@@ -85,6 +85,32 @@ fn ask_for_own(edit world: World, name: Name, at: Size) {
   world.cancel(name)
 }
 
+// **Trading.** If there's a fit battery, a rider who has their own gets one from stock, even with
+// no locker empty. They then owe their own to that locker, and `can_hand_back` does the rest.
+pub fn can_trade(take world: World, name: Name, km: Km) -> Bool {
+  require world.riders.get(name) is some(:carrying(_, _, none))
+  require world.cabinet.visited_by(name) is none
+  require world.cabinet.lockers.any(each => each.can_offer(km))
+  claim succeeds and result
+
+  :carrying(own, as_of, _) = world.rider(name) else return false
+  world.start_trade(name, km)
+  at = world.cabinet.visited_by(name) else return false
+  offered = world.cabinet.lockers[at]
+
+  // The door that they're sent to offers a trade, so what's behind it is fit.
+  prove offered.visit == Visit { rider: name, step: :trade(km) }
+  world.open(name, at)
+  prove world.cabinet.lockers[at].visit == Visit { rider: name, step: :trade(km), is_open: true }
+  prove world.cabinet.visited_by(name) == at
+  world.remove(name, at)
+  world.rider(name) is :carrying(pack, _, debt)
+    and offered.battery == pack
+    and offered.held_for is none
+    and pack.is_fit_for(km)
+    and debt == Debt { battery: own, as_of, locker: at }
+}
+
 // **Handing back.** Whatever state the cabinet is in, a rider who owes a battery can put it in the
 // locker that awaits it, and keep the other.
 pub fn can_hand_back(take world: World, name: Name, debt: Debt) -> Bool {

@@ -235,6 +235,11 @@ pub fn World.start_swap(edit self, name: Name, km: Km) {
 }
 
 pub fn World.start_trade(edit self, name: Name, km: Km) {
+  claim succeeds
+    == old (@riders.get(name) is some(:carrying(_, _, none))
+      and @cabinet.visited_by(name) is none
+      and @cabinet.lockers.any(each => each.can_offer(km)))
+
   @check_joined(name)
   @cabinet.start_trade(name, km)
 }
