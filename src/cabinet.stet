@@ -153,6 +153,7 @@ pub fn Cabinet.start_swap(edit self, name: Name, km: Km) {
 // A trade needs no empty locker, since the rider's battery goes where the replacement was.
 pub fn Cabinet.start_trade(edit self, name: Name, km: Km) {
   claim if succeeds { is_offering_trade(self, name, km) }
+  claim keeps_other_visits(old self, self, none)
 
   @check_may_start(name)
   if @holding_for(name) is not none { fail Refusal.hands_empty }
@@ -161,6 +162,8 @@ pub fn Cabinet.start_trade(edit self, name: Name, km: Km) {
 }
 
 pub fn Cabinet.start_return(edit self, name: Name) {
+  claim keeps_other_visits(old self, self, none)
+
   if @visited_by(name) is not none { fail Refusal.in_progress }
   at = @awaiting(name) else fail Refusal.nothing_owed
   @lockers[at].start_return(name)
@@ -382,8 +385,13 @@ fn Cabinet.reroute(edit self, visit: Visit) -> List<Incident> {
   claim has_no_abandonment(result)
   claim keeps_other_visits(old self, self, none)
   claim goes_on_or_fails(visit, self, result)
+
+  // They're only sent to a locker that can serve them, so never back to the one at fault.
   claim every at, before in old @lockers {
-    if before.is_jammed and before.held_for is none { @lockers[at].visit == before.visit }
+    @lockers[at].visit == before.visit
+      or before.is_vacant()
+      or before.held_for == visit.rider
+      or (visit.step is :collect(km) | :trade(km) and before.can_offer(km))
   }
 
   claim every at, now in @lockers {
