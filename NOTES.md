@@ -1,7 +1,7 @@
 # Notes
 
 ## Open questions
-- **What does a trading rider get for a `remove` at the wrong locker?** Here it's `err latched` or `err no_such_locker` while their step is `trade`, as for a collecting rider, so an app learns in the same way that a fault has sent them on. The alternative is `err hands_full`, which any other rider with a battery gets.
+- **Should a restock fill a locker that awaits an owed battery?** The ticket fills "each locker that has no battery", and only passes over one that's jammed, unlatched or open. Here it also passes over one that's `awaiting`, since its rider would have nowhere to hand their battery back, against rules 5 and 6. So a restock can leave such a locker without a battery while the van still has some. To fill it, those rules would have to say where the owed battery goes in a full cabinet.
 
 ## Rules that must always hold
 1. Neither a swap nor a trade ever offers me a battery that's hot, faulty, too low for my trip or held for someone.
@@ -10,6 +10,8 @@
 4. A damaged battery that the cabinet has locked in isn't charged, and doesn't come out until it's repaired.
 5. If I walk away from a swap or a trade, its door is latched within a minute, and it's reported. Only a locker that holds or awaits my battery stays mine.
 6. While I owe a battery I can't take out another, and I can always hand it back, however late I come and whatever has broken.
+7. A restock only adds batteries, and no more than I asked for. It never moves, replaces or changes one that was already there.
+8. No two batteries ever share a number.
 
 ## Other rules
 **Swaps**
@@ -30,11 +32,19 @@
 - A trade chooses its replacement as a swap does, and needs no empty locker. It's refused with the first that applies of `in_progress`, `owes_battery`, `hands_empty` and `no_replacement`.
 - Until the replacement is removed, a fault that would send a collecting rider elsewhere sends a trading one to another `trade` locker, with a new minute. If there's none, the trade is reported as failed, and they keep their battery.
 - One minute covers `open`, `remove`, `insert` and `close`. An `insert` before the `remove` is `wrong_step`, and any further `remove` is `hands_full`.
+- At step `trade`, a `remove` at the wrong locker is `latched` or `no_such_locker`, as for a collecting rider.
 - The owed battery is accepted in any condition, and isn't held for its rider. When its door shuts it's ordinary stock, or is quarantined and reported if it's damaged.
 - A trade is reported as abandoned by a swap's rules. Each visit that ends at step `return`, even by `cancel`, is also reported once as unreturned, after any abandoned report.
 - While a rider owes, `swap` and `trade` are refused with `owes_battery`, straight after the check for `in_progress`. A ride uses only the replacement. The owed battery keeps its charge and cools, and `battery` and `set` find it with that rider.
 - The emptied locker awaits its rider however long they take, and nobody else is sent there, even after a `repair`.
 - `return` unlatches that locker for a minute, and a jam neither refuses nor ends the visit. It's refused with `in_progress` if the rider is at a locker, and otherwise with `nothing_owed` if they owe nothing.
+
+**Restocking**
+- A restock puts one battery in each locker that has none, lowest number first, until the van or the lockers run out.
+- It passes over a locker that's jammed, unlatched or open, or that awaits an owed battery. A broken charger doesn't stop it, and stays broken.
+- Each battery is as new as one from `join`, and takes the next number in the same series. Those left in the van get no number.
+- No door moves, no time passes and nothing is reported. Each battery is ordinary stock at once.
+- It may fill the last empty locker. A `swap` is then `no_empty_locker`, and a rider whose deposit locker jams has nowhere to be sent.
 
 **Batteries**
 - A new one holds 2 kWh, and a ride uses 25 Wh a km. Every 1,000 km wears away 1% of that capacity. Wear shortens the range, and is never counted as damage or repaired.
