@@ -246,6 +246,14 @@ pub fn Cabinet.close(edit self, name: Name, at: Size) -> List<Incident> {
   incidents + @unreturned_report(at)
 }
 
+// ## Restocking
+
+pub fn Cabinet.stock(edit self, at: Size, pack: Battery) {
+  proved require at < @lockers.size and @lockers[at].is_vacant()
+
+  @lockers[at].stock(pack)
+}
+
 // ## Recovering
 
 // Ends whatever the rider was doing, and lets them take back the battery that they handed in.

@@ -119,6 +119,10 @@ pub fn run(edit world: World, request: Request) -> Text {
       world.advance(seconds)
       "ok time={world.now}"
     }
+    :restock(count) => {
+      filled = world.restock(count)
+      replies.restocked(world, filled)
+    }
     :set(id, condition) => {
       world.set_battery(id, condition)
       replies.battery(world, id)

@@ -635,6 +635,85 @@ test "each return that ends without the battery is reported again" {
   ]
 }
 
+// ## Restocking
+
+// The line for a locker that has just been given this battery.
+fn stocked(number: Int, id: Str, charger: Str = "off") -> Text {
+  "locker={number} state=stock door=latched charger={charger} battery={id} {full}"
+}
+
+const full = "charge=100 range=80 health=100 temp=25"
+
+test "a restock fills the lowest lockers first, and shares its numbers with join" {
+  var world = World(8, 6)
+  expect world.send("restock 1").lines() == ["ok count=1", stocked(7, "B7")]
+  expect world.send("join ann") == "ok step=none battery=B8 {full}"
+  expect world.send("restock 5").lines() == ["ok count=1", stocked(8, "B9")]
+  expect world.send("battery B9") == "ok locker=8 battery=B9 {full}"
+  expect world.send("battery B10") == "err no_such_battery"
+  expect world.send("restock 1") == "ok count=0"
+  expect world.send("join bob") == "ok step=none battery=B10 {full}"
+  expect world.send("reports") == "ok count=0"
+  expect world.send("advance 0") == "ok time=0"
+}
+
+test "a restock may fill a bare cabinet, which then trades but can't swap" {
+  var world = World(2, 0)
+  world.play(["join ann", "ride ann 60"])
+  expect world.send("trade ann 40") == "err no_replacement"
+  expect world.send("restock 100").lines() == ["ok count=2", stocked(1, "B2"), stocked(2, "B3")]
+  expect world.send("swap ann 40") == "err no_empty_locker"
+  expect world.send("trade ann 40")
+    == "ok step=trade locker=1 door=unlatched seconds=60 battery=B1 charge=25 range=20 health=99 temp=49"
+}
+
+test "a restock passes over a jam, and fills a locker whose charger is broken" {
+  var world = World(3, 0)
+  world.play(["jam 1", "break_charger 2"])
+  expect world.send("restock 3").lines()
+    == ["ok count=2", stocked(2, "B1", charger: "broken"), stocked(3, "B2")]
+  world.play(["repair 1"])
+  expect world.send("restock 3").lines() == ["ok count=1", stocked(1, "B3")]
+}
+
+test "a restock passes over a rider's door, and its battery can finish their swap" {
+  var world = World(3, 1)
+  world.play(["join ann", "swap ann 40", "advance 10"])
+  expect world.send("restock 5").lines() == ["ok count=1", stocked(3, "B3")]
+  expect world.send("status ann")
+    == "ok step=deposit locker=2 door=unlatched seconds=50 battery=B2 {full}"
+  world.play(["open ann 2"])
+  expect world.send("restock 5") == "ok count=0"
+  world.play(["set B1 charge 10", "insert ann 2"])
+  expect world.send("close ann 2") == "ok step=collect locker=3 door=unlatched seconds=60 held=2"
+}
+
+test "a restock passes over a locker that awaits a battery, so its rider can hand that back" {
+  var world = world_after(["trade ann 5", "open ann 1", "remove ann 1"])
+  world.play([each("close ann 1", "cancel ann", "advance 60"), each("lockers", "repair 1")])
+  expect world.send("restock 3").lines() == ["ok count=2", stocked(4, "B6"), stocked(5, "B7")]
+  expect world.locker_line(1) == "locker=1 state=awaiting door=latched charger=off rider=ann"
+
+  world.play(["return ann"])
+  expect world.at_locker("insert", "ann", 1) == "ok step=none battery=B1 {full}"
+  expect world.send("battery B4") == "ok locker=1 battery=B4 {full}"
+}
+
+test "a locker that a rider has emptied is only restocked once its door is latched" {
+  var world = world_after(["swap ann 5"])
+  _ = world.at_locker("insert", "ann", 4)
+  world.play(["open ann 1", "remove ann 1"])
+  expect world.send("restock 2").lines() == ["ok count=1", stocked(5, "B6")]
+  world.play(["close ann 1"])
+  expect world.send("restock 2").lines() == ["ok count=1", stocked(1, "B7")]
+}
+
+test "a swap fails if its locker jams after a restock has filled the others" {
+  var world = world_after(["swap ann 5", "restock 1", "jam 4"])
+  expect world.send("status ann") == "ok step=none battery=B4 {full}"
+  expect world.send("reports") == "ok count=1\nreport=1 time=0 kind=failed rider=ann"
+}
+
 // ## Everything at once
 // Three riders and a saboteur act at random, and the rules in NOTES.md are checked after each
 // request. The checks read only the replies, as the fleet's app would.

@@ -277,6 +277,15 @@ pub fn Locker.close(edit self, name: Name) -> Visit {
   visit
 }
 
+// ## What the depot's driver does
+
+// The battery goes in through the back, so the door stays latched.
+pub fn Locker.stock(edit self, pack: Battery) {
+  require @is_vacant()
+
+  @battery = pack
+}
+
 // ## What goes wrong
 
 // If the battery may no longer leave, the door shuts itself, and the visit is ended and returned.

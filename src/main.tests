@@ -179,6 +179,17 @@ test "bad arguments keep the connection, and a line that isn't a command closes 
   })
 }
 
+test "a restock with bad arguments keeps the connection, and brings nothing" {
+  with_server(["--manual-clock"], () => {
+    for request in ["restock", "restock 0", "restock 101", "restock two", "restock 1 2"] {
+      reply = write_bytes("app", "{request}\n", 1s)
+      expect reply.bytes() == "err bad_arguments\n" and not reply.is_closed()
+    }
+
+    expect send("app", "battery B7") == "err no_such_battery"
+  })
+}
+
 test "a refused request leaves the lockers, the riders and the reports as they were" {
   with_server(["--manual-clock"], () => {
     _ = send("app", "join ann\njoin bo\nswap ann 5\nopen ann 7\ninsert ann 7\nadvance 10")

@@ -3,7 +3,7 @@ import ./battery { BatteryId, Celsius, Condition, Damage, Health, Km, Percent }
 import ./locker { Tampering }
 import ./refusal { Refusal }
 import ./rider { Name }
-import ./world { Seconds }
+import ./world { Seconds, VanLoad }
 
 pub type Request =
   | act(Name, Action)
@@ -12,6 +12,7 @@ pub type Request =
   | battery(BatteryId)
   | reports(after: Size)
   | advance(Seconds)
+  | restock(VanLoad)
   | set(BatteryId, Condition)
   | tamper(locker: Size, Tampering)
 
@@ -47,6 +48,7 @@ pub fn parse(line: [u8]) -> Request {
     ["reports"] => :reports(0)
     ["reports", after] => :reports(valid(Size.of(parse_number(after))))
     ["advance", seconds] => :advance(valid(Seconds.of(parse_number(seconds))))
+    ["restock", count] => :restock(valid(VanLoad.of(parse_number(count))))
     ["set", id, field, value] => :set(parse_battery(id), parse_condition(field, value))
     [word, number] if Tampering.from_name(word) is some(tampering) =>
       :tamper(parse_locker(number), tampering)
@@ -57,8 +59,8 @@ pub fn parse(line: [u8]) -> Request {
 
 fn is_command(word: Str) -> Bool {
   word is "join" | "ride" | "swap" | "trade" | "return" | "open" | "insert" | "remove" | "close"
-    | "cancel" | "status" | "lockers" | "battery" | "reports" | "advance" | "set" | "jam"
-    | "break_charger" | "repair"
+    | "cancel" | "status" | "lockers" | "battery" | "reports" | "advance" | "restock" | "set"
+    | "jam" | "break_charger" | "repair"
 }
 
 fn valid<T>(take argument: T?) -> T { argument else fail Refusal.bad_arguments }

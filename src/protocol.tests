@@ -16,6 +16,7 @@ fn line_for(request: Request) -> Text {
     :battery(id) => "battery B{id}"
     :reports(after) => "reports {after}"
     :advance(seconds) => "advance {seconds}"
+    :restock(count) => "restock {count}"
     :set(id, :charge(percent)) => "set B{id} charge {percent}"
     :set(id, :health(percent)) => "set B{id} health {percent}"
     :set(id, :temperature(celsius)) => "set B{id} temp {celsius}"

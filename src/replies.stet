@@ -31,6 +31,10 @@ pub fn lockers(world: World) -> Text {
   listing(List.filled_by(world.cabinet.lockers.size, at => locker_line(world, at)))
 }
 
+pub fn restocked(world: World, filled: [Size]) -> Text {
+  listing(filled.map(at => locker_line(world, at)))
+}
+
 pub fn locker_line(world: World, at: Size) -> Text {
   "locker={at + 1} {locker_fields(world.cabinet.lockers[at])}"
 }

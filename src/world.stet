@@ -18,6 +18,7 @@ import ./rider { Debt, Name, Rider }
 const max_riders = 100_000
 
 pub type Seconds = Int where 0 <= it <= 86_400
+pub type VanLoad = Int where 1 <= it <= 100
 pub type Place = locker(Size) | rider(Name)
 
 pub type World {
@@ -411,6 +412,23 @@ pub fn World.advance(edit self, seconds: Seconds) {
 }
 
 // ## What a test can do
+
+// Puts new batteries in the lowest vacant lockers, and returns those lockers. One that awaits an
+// owed battery isn't vacant, since its rider must always be able to hand that back.
+pub fn World.restock(edit self, count: VanLoad) -> List<Size> {
+  var filled = List<Size>()
+  for at in 0..@cabinet.lockers.size {
+    if filled.size < count and @cabinet.lockers[at].is_vacant() {
+      id = @battery_count + 1
+      @cabinet.stock(at, Battery(id))
+      @places.put(id, :locker(at))
+      @battery_count = id
+      filled.push(at)
+    }
+  }
+
+  filled
+}
 
 pub fn World.set_battery(edit self, id: BatteryId, condition: Condition) {
   claim never panics except [Reports.add, Table.put, Table.remove]
