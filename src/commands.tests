@@ -720,7 +720,6 @@ test "a swap fails if its locker jams after a restock has filled the others" {
 
 const names: List<Text> = ["ann", "bo", "cem"]
 const locker_count = 5
-const battery_count = 6  // Three start in lockers, and each rider brings one.
 
 // The value of a field after the line's first word, or "" if there's none.
 fn field(line: Str, key: Str) -> Text {
@@ -761,7 +760,7 @@ fn next_move(name: Str, status: Str, may_trade: Bool) -> Text {
   "{verb} {name} {field(status, "locker")}"
 }
 
-fn random_request(statuses: [Text], may_trade: Bool) -> Text {
+fn random_request(statuses: [Text], battery_count: Int, may_trade: Bool) -> Text {
   who = Sim.below(names.size)
   name = names[who]
   (at, id) = (1 + Sim.below(locker_count), 1 + Sim.below(battery_count))
@@ -788,10 +787,26 @@ fn check_offers(lockers: [Text], trips: Map<Text, Int>) {
   }
 }
 
-fn check_batteries(lockers: [Text], statuses: [Text]) {
+fn check_batteries(lockers: [Text], statuses: [Text], battery_count: Int) {
   owed = statuses.map(line => field(line, "owes"))
   seen = ((lockers + statuses).map(line => field(line, "battery")) + owed).filter(id => id != "")
-  expect seen.sorted() == List.filled_by(battery_count, at => "B{at + 1}")
+  expect seen.sorted() == List.filled_by(battery_count, at => "B{at + 1}").sorted()
+}
+
+// Works out from the lockers' lines what a restock should do, and returns how many it adds.
+fn check_restock(count: Int, battery_count: Int, before: [Text], after: [Text], reply: Str) -> Int {
+  var filled = List<Text>()
+  for at, line in before {
+    if filled.size < count and line.contains(" state=empty door=latched ") {
+      filled.push(stocked(at + 1, "B{battery_count + filled.size + 1}", field(line, "charger")))
+      expect after[at] == filled.last()
+    } else {
+      expect after[at] == line
+    }
+  }
+
+  expect reply == "ok count={filled.size}" + filled.map(line => "\n{line}").join("")
+  filled.size
 }
 
 fn check_take_back(current: World, name: Str, last_carried: Str) {
@@ -886,8 +901,9 @@ fn check_walking_away(current: World, statuses: [Text], last_report: Int) {
   }
 }
 
-fn act_at_random(may_trade: Bool) {
-  var current = World(locker_count, 3)
+fn act_at_random(may_trade: Bool, may_restock: Bool = false) {
+  stock = if may_restock { Sim.below(3) } else { 3 }
+  var current = World(locker_count, stock), battery_count = stock + names.size
   var trips = Map<Text, Int>(), last_carried = Map<Text, Text>(), last_report = 0
   for name in names {
     last_carried[name] = field(current.send("join {name}"), "battery")
@@ -895,8 +911,11 @@ fn act_at_random(may_trade: Bool) {
 
   var lockers = current.locker_lines(), statuses = current.statuses()
   for turn in 0..200 {
-    request = random_request(statuses, may_trade)
-    is_accepted = current.send(request).starts_with("ok")
+    van_load: Int? = if may_restock and Sim.below(20) == 0 { 1 + Sim.below(2) } else { none }
+    request = van_load.map(count => "restock {count}")
+      else random_request(statuses, battery_count, may_trade)
+    reply = current.send(request)
+    is_accepted = reply.starts_with("ok")
     if is_accepted and request.words().list() is ["swap" | "trade", name, km] {
       trips[name] = km.to_int() else panic("the distance is a number")
     }
@@ -906,6 +925,11 @@ fn act_at_random(may_trade: Bool) {
     reported = current.send("reports {last_report}")
     new_reports = number(reported, "count")
     last_report += new_reports
+    if van_load is some(count) {
+      battery_count += check_restock(count, battery_count, lockers_before, lockers, reply)
+      expect statuses == statuses_before and new_reports == 0
+    }
+
     if not is_accepted {
       expect lockers == lockers_before and statuses == statuses_before and new_reports == 0
       if turn > 0 { continue }  // This state has been checked already.
@@ -919,7 +943,7 @@ fn act_at_random(may_trade: Bool) {
     }
 
     check_offers(lockers, trips)
-    check_batteries(lockers, statuses)
+    check_batteries(lockers, statuses, battery_count)
     check_quarantine(request, lockers_before, lockers)
     check_quarantine_reports(lockers_before, lockers, reported)
     check_failure_reports(request, statuses_before, statuses, reported)
@@ -933,3 +957,7 @@ test "the rules hold, whatever riders do and whatever breaks" {
 }
 
 test "the rules hold when riders trade as well" { simulate(() => act_at_random(may_trade: true)) }
+
+test "the rules hold when the van comes as well" {
+  simulate(() => act_at_random(may_trade: true, may_restock: true))
+}

@@ -169,6 +169,18 @@ test "of riders who race to trade at a full cabinet, each battery goes to one" {
   })
 }
 
+test "vans and new riders who race never share a locker or a number" {
+  with_server(["--lockers", "3", "--batteries", "0"], () => {
+    requests = ["restock 2", "join ann", "restock 2", "join bo"]
+    replies = simulate(only: [], () => tasks.map_index(4, at => send("app-{at}", requests[at])))
+
+    heard = replies.join("\n")
+    for number in 1..=3 { expect heard.count("locker={number} ") == 1 }
+    for number in 1..=5 { expect heard.count(" battery=B{number} ") == 1 }
+    expect send("fleet", "battery B6") == "err no_such_battery"
+  })
+}
+
 test "bad arguments keep the connection, and a line that isn't a command closes it" {
   with_server([], () => {
     expect send("app", "lockers 1") == "err bad_arguments"

@@ -1,6 +1,6 @@
 // Runs the built server at its largest: 100 lockers, 100,000 riders, more reports than it keeps,
-// the longest wait, and many riders swapping or trading at once. PROGRAM is its path, and PORT a
-// free port.
+// the longest wait, the fullest van, and many riders swapping or trading at once. PROGRAM is its
+// path, and PORT a free port.
 import exec
 import net
 import settings
@@ -103,6 +103,13 @@ fn main() {
   if Set.of(awaiting).size != 75 { panic("two riders traded at the same locker") }
   _ = client.ask("advance 86400")
   _ = client.ask("trade r75 1", "err no_replacement")
+
+  // Meanwhile the van fills the other 25 lockers, and none that a rider needs.
+  _ = client.ask("restock 100", "ok count=25")
+  for id in max_riders + 76..=max_riders + 100 {
+    if field(client.read("locker="), "battery") != "B{id}" { panic("B{id} is out of order") }
+  }
+
   for rider, locker in awaiting {
     _ = client.ask("return r{rider}", "ok step=return locker={locker} ")
     for verb in ["open", "insert", "close"] { _ = client.ask("{verb} r{rider} {locker}") }
