@@ -41,8 +41,8 @@ pub type Cabinet { pub readonly lockers: List<Locker> }
       }
     }
   }
-  // Only a rider's hands move a battery, or end a hold or a debt.
-  claim every method except [insert, remove, remove_in_trade] {
+  // Only a rider's hands move a battery, or end a hold or a debt. The van only adds one.
+  claim every method except [insert, remove, remove_in_trade, stock] {
     every at in 0..@lockers.size { has_same_custody((old @lockers)[at], @lockers[at]) }
   }
   claim every method except [set_battery, tamper] {

@@ -7,7 +7,7 @@ import ./protocol { Action, Request }
 import ./replies
 import ./reports { Reports }
 import ./rider { Name }
-import ./world { World, is_damaged }
+import ./world { World, is_damaged, only_adds }
 
 // Returns the reply.
 pub fn run(edit world: World, request: Request) -> Text {
@@ -18,6 +18,7 @@ pub fn run(edit world: World, request: Request) -> Text {
   claim never panics except [
     World.advance,
     World.join,
+    World.restock,
     Reports.add,
     Reports.page_after,
     shared_state.Table.put,
@@ -64,9 +65,10 @@ pub fn run(edit world: World, request: Request) -> Text {
     }
   }
 
-  // **Doors.** A battery only goes in or out through an open door, by the rider that it's open for.
+  // **Doors.** A battery only goes in or out through an open door, by the rider that it's open for,
+  // unless the van brings it.
   claim every at, before in old world.cabinet.lockers {
-    if world.cabinet.lockers[at].battery?.id != before.battery?.id {
+    if world.cabinet.lockers[at].battery?.id != before.battery?.id and request is not :restock(_) {
       before.visit is some(visit)
         and visit.is_open
         and request is :act(name, :insert(locker) | :remove(locker))
@@ -74,6 +76,9 @@ pub fn run(edit world: World, request: Request) -> Text {
         and locker == at
     }
   }
+
+  // **Restocking.** The van is never refused, and only adds batteries, no more than were asked for.
+  claim if request is :restock(count) { succeeds and only_adds(old world, world, count) }
 
   // **Debts.** A rider who owes a battery gets no other, and its locker waits until it's put in.
   claim every at, before in old world.cabinet.lockers {

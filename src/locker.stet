@@ -41,7 +41,7 @@ pub type Locker {
   claim if @held_for is not none { @battery is not none }
   claim if @awaits is not none { @battery is none }
   claim if @visit is some(visit) { is_safe(visit, @battery, @held_for, @awaits) }
-  claim every method except [insert, remove, remove_in_trade, end_hold] {
+  claim every method except [insert, remove, remove_in_trade, end_hold, stock] {
     has_same_custody(old self, self)
   }
   // **Quarantine.** A damaged battery stays latched in, and gains no charge.
@@ -59,6 +59,15 @@ pub spec fn keeps_quarantine(before: Locker, after: Locker) -> Bool {
 // Both have the same battery, held for the same rider, or await the same one.
 pub spec fn has_same_custody(a: Locker, b: Locker) -> Bool {
   a.battery?.id == b.battery?.id and a.held_for == b.held_for and a.awaits == b.awaits
+}
+
+// A vacant locker has gained a new battery with this number, and nothing else about it has changed.
+pub spec fn is_stocked(before: Locker, after: Locker, id: Int) -> Bool {
+  before.is_vacant()
+    and after.battery is some(pack)
+    and pack.id == id
+    and pack == Battery(pack.id)
+    and after == Locker { ..before, battery: pack }
 }
 
 // Whether this rider is at the locker in a swap or a trade for a trip of this length.

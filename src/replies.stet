@@ -32,6 +32,9 @@ pub fn lockers(world: World) -> Text {
 }
 
 pub fn restocked(world: World, filled: [Size]) -> Text {
+  proved require every at in filled { at < world.cabinet.lockers.size }
+  claim never panics
+
   listing(filled.map(at => locker_line(world, at)))
 }
 

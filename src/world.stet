@@ -9,7 +9,7 @@ import ./cabinet {
 }
 import ./locker {
   Awaited, Tampering, Visit, given_back, has_same_custody, is_for_trip, is_safe_to_charge,
-  is_unfinished, visit_after, keeps_quarantine,
+  is_stocked, is_unfinished, visit_after, keeps_quarantine,
 }
 import ./refusal { Refusal }
 import ./reports { Reports, times_abandoned, times_quarantined }
@@ -30,7 +30,7 @@ pub type World {
   battery_count: Size,
 }
   // **Custody.** Every battery that was ever made has one place, is in that place, and is nowhere
-  // else.
+  // else. Places are kept by number, so no two batteries share one.
   claim every id: Int { @places.has(id) == (1 <= id <= @battery_count) }
   claim every id: Int {
     if @places.get(id) is some(:locker(at)) {
@@ -416,8 +416,25 @@ pub fn World.advance(edit self, seconds: Seconds) {
 // Puts new batteries in the lowest vacant lockers, and returns those lockers. One that awaits an
 // owed battery isn't vacant, since its rider must always be able to hand that back.
 pub fn World.restock(edit self, count: VanLoad) -> List<Size> {
+  claim only_adds(old self, self, count)
+
+  // The lockers that it returns get the next numbers, in order, and the others are untouched.
+  claim has_stocked(old self, self, result)
+
+  // A vacant locker is only left so if the van ran out at a lower one.
+  claim result.size <= count
+  claim every at, each in @cabinet.lockers {
+    if each.is_vacant() { result.size == count and result[count - 1] < at }
+  }
+
   var filled = List<Size>()
   for at in 0..@cabinet.lockers.size {
+    invariant has_stocked(old self, self, filled)
+    invariant filled.size <= count and every each in filled { each < at }
+    invariant every other in 0..at {
+      if @cabinet.lockers[other].is_vacant() { filled.size == count and filled[count - 1] < other }
+    }
+
     if filled.size < count and @cabinet.lockers[at].is_vacant() {
       id = @battery_count + 1
       @cabinet.stock(at, Battery(id))
@@ -487,6 +504,35 @@ pub fn World.tamper(edit self, at: Size, tampering: Tampering) {
 }
 
 // ## Terms for the claims
+
+spec fn has_stocked(before: World, after: World, filled: [Size]) -> Bool {
+  after.battery_count == before.battery_count + filled.size
+    and (every nth in 1..filled.size { filled[nth - 1] < filled[nth] })
+    and (every nth, at in filled {
+      before.cabinet.lockers.get(at) is some(was)
+        and after.cabinet.lockers.get(at) is some(now)
+        and is_stocked(was, now, before.battery_count + 1 + nth)
+    })
+    and every at, was in before.cabinet.lockers {
+      filled.has(at) or after.cabinet.lockers.get(at) == was
+    }
+}
+
+// There are at most this many more batteries. Those that there were are just as they were, in the
+// same places, and so are every door, every rider, the time and the reports.
+pub spec fn only_adds(before: World, after: World, most: Int) -> Bool {
+  before.battery_count <= after.battery_count <= before.battery_count + most
+    and after.now == before.now
+    and identical(after.riders, before.riders)
+    and identical(after.reports, before.reports)
+    and every at, was in before.cabinet.lockers {
+      after.cabinet.lockers.get(at) is some(now)
+        and (now == was
+          or (now.battery is some(pack)
+            and pack.id > before.battery_count
+            and is_stocked(was, now, pack.id)))
+    }
+}
 
 spec fn has_charged_for(before: World, after: World, seconds: Int) -> Bool {
   every at, was in before.cabinet.lockers {
