@@ -1,14 +1,14 @@
 # Notes
 
 ## Open questions
-- **Should a restock fill a locker that awaits an owed battery?** The ticket fills "each locker that has no battery", and only passes over one that's jammed, unlatched or open. Here it also passes over one that's `awaiting`, since its rider would have nowhere to hand their battery back, against rules 5 and 6. So a restock can leave such a locker without a battery while the van still has some. To fill it, those rules would have to say where the owed battery goes in a full cabinet.
+None.
 
 ## Rules that must always hold
 1. Neither a swap nor a trade ever offers me a battery that's hot, faulty, too low for my trip or held for someone.
 2. Every battery is in exactly one locker or with one rider, even when I carry two.
 3. If my swap can't be completed, I can always take back the healthy battery that I returned, however late I come, and nobody else gets it meanwhile.
 4. A damaged battery that the cabinet has locked in isn't charged, and doesn't come out until it's repaired.
-5. If I walk away from a swap or a trade, its door is latched within a minute, and it's reported. Only a locker that holds or awaits my battery stays mine.
+5. If I walk away from a swap or a trade, its door is latched within a minute, and it's reported. A fault that sends me to another locker starts a new minute. Only a locker that holds or awaits my battery stays mine.
 6. While I owe a battery I can't take out another, and I can always hand it back, however late I come and whatever has broken.
 7. A restock only adds batteries, and no more than I asked for. It never moves, replaces or changes one that was already there.
 8. No two batteries ever share a number.
@@ -17,12 +17,12 @@
 **Swaps**
 - A swap is refused at the start if no battery fits the trip or no locker is empty. The replacement is only chosen when the return's door closes, so a rider can still lose it to another, and then gets their own back.
 - A replacement needs 20% more charge than the trip, so the longest trip that can be planned is 66 km. The least charged one that fits is chosen, and the lowest locker wins a tie.
-- A returned battery is held for its rider, and charged, until they remove a battery. A hold doesn't expire.
+- A returned battery is held for its rider, and charged, until they remove a battery. A hold doesn't expire, and nobody can write off a hold or a debt.
 - A rider may take back their own battery while it's hot or flat, but not while it's damaged.
 - Each `cancel` restarts the minute for taking back.
 - A rider may `ride` in the middle of a swap or a trade, if they have a battery, and their visit goes on.
 - A return is checked when its door shuts. Until then the rider can pull it out again, even if it's damaged.
-- A rider whose return is quarantined still gets a replacement. If there's none, they have no battery until a later `swap`, or a `repair` and a `cancel`.
+- A rider whose return is quarantined still gets a replacement. If there's none, they have no battery until a later `swap`, or a `repair` and a `cancel`. The quarantine's report doesn't name them.
 - A rider has 60 seconds at each locker, from when it's unlatched. Doors shut themselves when that runs out, at a `cancel`, and when the battery inside may no longer leave.
 - Closing a door latches it. If the rider hasn't done the step, the swap is reported as abandoned. A `cancel` isn't reported.
 - A swap is reported as failed when it has begun and there's then no replacement or empty locker to send the rider to.
@@ -45,10 +45,11 @@
 - Each battery is as new as one from `join`, and takes the next number in the same series. Those left in the van get no number.
 - No door moves, no time passes and nothing is reported. Each battery is ordinary stock at once.
 - It may fill the last empty locker. A `swap` is then `no_empty_locker`, and a rider whose deposit locker jams has nowhere to be sent.
+- The van takes no battery away, however worn it is or however full the cabinet.
 
 **Batteries**
-- A new one holds 2 kWh, and a ride uses 25 Wh a km. Every 1,000 km wears away 1% of that capacity. Wear shortens the range, and is never counted as damage or repaired.
-- A ride warms it by 0.4 °C a km, and 0.01 °C more for each 1% of wear, up to 60 °C. A ride takes no time, and a damaged battery can still be ridden.
+- A new one holds 2 kWh, and a ride uses 25 Wh a km. Every 1,000 km wears away 1% of that capacity. Wear shortens the range, and is never counted as damage, reported or repaired.
+- A ride warms it by 0.4 °C a km, and 0.01 °C more for each point that the `health` shown is under 100, up to 60 °C. A ride takes no time, and a damaged battery can still be ridden.
 - It moves 0.6 °C a minute toward 25 °C, or toward 35 °C while it charges. It's hot from 45 °C, and damaged from 70 °C.
 - A charger gives 1 kW, only behind a latched door, and never to a hot or damaged battery.
 
@@ -62,4 +63,4 @@
 - There's no sign-in. Any caller may play any rider, move the clock and break things.
 
 **Sizes**
-- There's room for 100,000 riders, who never leave. The latest 100,000 reports are kept.
+- There's room for 100,000 riders, who never leave. The latest 100,000 reports are kept, and only a gap in the numbers shows that older ones were dropped.
