@@ -1,46 +1,12 @@
 // Runs the built server at its largest: 100 lockers, 100,000 riders, more reports than it keeps,
 // the longest wait, the fullest van, and many riders swapping or trading at once. PROGRAM is its
 // path, and PORT a free port.
-import exec
 import net
 import settings
-import streams
 import tasks
+import ./client { Client, field, start_server, stop_server }
 
 const max_riders = 100_000
-const batch_size = 500
-
-type Client { socket: net.Conn, lines: streams.LineReader }
-
-fn Client.new(port: net.Port) -> Client {
-  Client { socket: net.connect("127.0.0.1", port), lines: streams.LineReader.new(1_024) }
-}
-
-fn Client.read(edit self, start: Str) -> Text {
-  if not @socket.next_line(edit @lines) { panic("the server hung up") }
-  line = @lines.line().utf8_lossy()
-  if not line.starts_with(start) { panic("expected {start}, and got {line}") }
-  line
-}
-
-fn Client.ask(edit self, request: Str, start: Str = "ok") -> Text {
-  @socket.add("{request}\n")
-  @read(start)
-}
-
-// Sends every rider's requests, a batch at a time, without waiting for each reply.
-fn Client.for_every_rider(edit self, requests: fn(Int) -> List<Text>) {
-  for first in 0..max_riders by batch_size {
-    batch = List.filled_by(batch_size, at => first + at).flat_map(rider => requests(rider))
-    @socket.add("{batch.join("\n")}\n")
-    for _ in batch { _ = @read("ok") }
-  }
-}
-
-fn field(line: Str, key: Str) -> Text {
-  word = line.words().first_where(each => each.starts_with("{key}=")) else panic("no {key}")
-  copy word.trim_prefix("{key}=")
-}
 
 // Returns the battery that the rider leaves with.
 fn swap_battery(port: net.Port, name: Str) -> Text {
@@ -62,21 +28,11 @@ fn start_owing(port: net.Port, name: Str) -> Text {
 }
 
 fn main() {
-  program = Env.get("PROGRAM") else panic("PROGRAM isn't set")
   port = settings.port("PORT") else panic("PORT isn't set")
-  command = exec.any_program(program, [
-    "--listen",
-    "127.0.0.1:{port}",
-    "--lockers",
-    "100",
-    "--manual-clock",
-  ])
-  :started(server) = exec.start(command, exec.Start { output: :pipe, error: :inherit })
-    else panic("the server didn't start")
-  if Exec.stream(server, :output)?.next() is none { panic("the server didn't start") }
+  server = start_server(port, ["--lockers", "100", "--manual-clock"])
 
   var client = Client(port)
-  client.for_every_rider(rider => ["join r{rider}"])
+  client.ask_each(max_riders, "ok", rider => ["join r{rider}"])
   _ = client.ask("join one-more", "err too_many_riders")
 
   // There are 25 empty lockers, so that many can swap together.
@@ -86,7 +42,7 @@ fn main() {
   // Every rider abandons a swap, and then one does so again.
   vacancy = field(client.ask("swap r0 1"), "locker")
   _ = client.ask("cancel r0")
-  client.for_every_rider(rider => [
+  client.ask_each(max_riders, "ok", rider => [
     "swap r{rider} 1",
     "open r{rider} {vacancy}",
     "close r{rider} {vacancy}",
@@ -115,5 +71,5 @@ fn main() {
     for verb in ["open", "insert", "close"] { _ = client.ask("{verb} r{rider} {locker}") }
   }
 
-  if exec.stop(server, :term, 10s) is not :exited(0) { panic("the server didn't stop cleanly") }
+  stop_server(server)
 }

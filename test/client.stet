@@ -1,0 +1,60 @@
+// What the scripts share: starting the built server, and talking to it.
+import exec
+import net
+import streams
+
+const batch_size = 500
+
+// PROGRAM is the server's path.
+pub fn server_command(port: net.Port, flags: [Text]) -> exec.Command {
+  program = Env.get("PROGRAM") else panic("PROGRAM isn't set")
+  var words: List<Text> = ["--listen", "127.0.0.1:{port}"]
+  words.extend(flags)
+  exec.any_program(program, words)
+}
+
+pub fn start_server(port: net.Port, flags: [Text]) -> exec.Child {
+  options = exec.Start { output: :pipe, error: :inherit }
+  :started(server) =
+    exec.start(server_command(port, flags), options) else panic("the server didn't start")
+  if Exec.stream(server, :output)?.next() is none { panic("the server didn't start") }
+  server
+}
+
+pub fn stop_server(server: exec.Child) {
+  if exec.stop(server, :term, 10s) is not :exited(0) { panic("the server didn't stop cleanly") }
+}
+
+pub type Client { socket: net.Conn, lines: streams.LineReader }
+
+pub fn Client.new(port: net.Port) -> Client {
+  Client { socket: net.connect("127.0.0.1", port), lines: streams.LineReader.new(1_024) }
+}
+
+pub fn Client.read(edit self, start: Str) -> Text {
+  if not @socket.next_line(edit @lines) { panic("the server hung up") }
+  line = @lines.line().utf8_lossy()
+  if not line.starts_with(start) { panic("expected {start}, and got {line}") }
+  line
+}
+
+pub fn Client.ask(edit self, request: Str, start: Str = "ok") -> Text {
+  @socket.add("{request}\n")
+  @read(start)
+}
+
+// Sends the requests for each number below `count`, a batch at a time, without waiting for each
+// reply. Every reply has to begin with `start`.
+pub fn Client.ask_each(edit self, count: Size, start: Str, requests: fn(Int) -> List<Text>) {
+  for first in 0..count by batch_size {
+    numbers = List.filled_by(min(batch_size, count - first), at => first + at)
+    batch = numbers.flat_map(number => requests(number))
+    @socket.add("{batch.join("\n")}\n")
+    for _ in batch { _ = @read(start) }
+  }
+}
+
+pub fn field(line: Str, key: Str) -> Text {
+  word = line.words().first_where(each => each.starts_with("{key}=")) else panic("no {key}")
+  copy word.trim_prefix("{key}=")
+}
