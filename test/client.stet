@@ -13,8 +13,11 @@ pub fn server_command(port: net.Port, flags: [Text]) -> exec.Command {
   exec.any_program(program, words)
 }
 
-pub fn start_server(port: net.Port, flags: [Text]) -> exec.Child {
-  options = exec.Start { output: :pipe, error: :inherit }
+pub fn memory_limit(megabytes: Int) -> exec.EnvVar { exec.any_env("STET_MEMORY", "{megabytes}M") }
+
+pub fn start_server(port: net.Port, flags: [Text], megabytes: Int? = none) -> exec.Child {
+  settings: List<exec.EnvVar> = if megabytes is some(limit) { [memory_limit(limit)] } else { [] }
+  options = exec.Start { output: :pipe, error: :inherit, settings }
   :started(server) =
     exec.start(server_command(port, flags), options) else panic("the server didn't start")
   if Exec.stream(server, :output)?.next() is none { panic("the server didn't start") }
@@ -52,6 +55,33 @@ pub fn Client.ask_each(edit self, count: Size, start: Str, requests: fn(Int) -> 
     @socket.add("{batch.join("\n")}\n")
     for _ in batch { _ = @read(start) }
   }
+}
+
+// A name of the greatest length, which takes the most memory.
+pub fn long_name(rider: Int) -> Text { "r{rider}".pad_end(64, 'x') }
+
+// Tries to join 100,000 riders, and returns how many there was room for.
+pub fn Client.join_everyone(edit self) -> Size {
+  var joined = 0
+  for first in 0..100_000 by batch_size {
+    @socket.add(List.filled_by(batch_size, at => "join {long_name(first + at)}\n").join(""))
+    for rider in first..first + batch_size {
+      reply = @read("")
+      if reply == "err too_many_riders" { continue }
+      if not reply.starts_with("ok ") or rider != joined { panic("rider {rider} got {reply}") }
+      joined += 1
+    }
+  }
+
+  joined
+}
+
+// The riders take turns to abandon a swap at this locker, which makes one report each time.
+pub fn Client.make_reports(edit self, count: Size, riders: Size, locker: Int) {
+  @ask_each(count, "ok ", number => {
+    name = long_name(number % riders)
+    ["swap {name} 1", "open {name} {locker}", "close {name} {locker}"]
+  })
 }
 
 pub fn field(line: Str, key: Str) -> Text {
