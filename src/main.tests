@@ -1,4 +1,6 @@
 // These tests run the real main on a simulated network and clock.
+import runtime
+import sim
 import tasks
 import server/scenarios { checkpoint, close, main_host, send_sigterm, wait, write_bytes }
 import ./commands
@@ -72,6 +74,20 @@ test "the real clock ends a visit after a minute, however busy other callers are
     expect send("ann", "reports").lines() == [
       "ok count=1",
       "report=1 time=60 kind=abandoned rider=ann locker=7 step=deposit how=never_opened",
+    ]
+  })
+}
+
+test "a visit that runs out while memory is short doesn't end the server, and is still reported" {
+  with_server([], () => {
+    _ = send("app", "join ann\ntrade ann 5")
+    sim.allow_panics(10)
+    runtime.simulate_memory_shortage(true)
+    wait(65s)
+    runtime.simulate_memory_shortage(false)
+    expect send("app", "reports").lines() == [
+      "ok count=1",
+      "report=1 time=60 kind=abandoned rider=ann locker=1 step=trade how=never_opened",
     ]
   })
 }

@@ -41,8 +41,10 @@ pub fn Client.read(edit self, start: Str) -> Text {
   line
 }
 
+pub fn Client.send(self, request: Str) { @socket.add("{request}\n") }
+
 pub fn Client.ask(edit self, request: Str, start: Str = "ok") -> Text {
-  @socket.add("{request}\n")
+  @send(request)
   @read(start)
 }
 
