@@ -12,6 +12,7 @@ None.
 6. While I owe a battery I can't take out another, and I can always hand it back, however late I come and whatever has broken.
 7. A restock only adds batteries, and no more than I asked for. It never moves, replaces or changes one that was already there.
 8. No two batteries ever share a number.
+9. However little memory there is, a cabinet that has started never stops, or leaves a request unanswered, because of the riders and reports that it keeps.
 
 ## Other rules
 **Swaps**
@@ -63,4 +64,4 @@ None.
 - There's no sign-in. Any caller may play any rider, move the clock and break things.
 
 **Sizes**
-- There's room for 100,000 riders, who never leave. The latest 100,000 reports are kept, and only a gap in the numbers shows that older ones were dropped.
+- Riders never leave, so their room is never freed. Only the latest reports are kept, and only a gap in the numbers shows that older ones were dropped.

@@ -37,6 +37,16 @@ test "a rider joins with a new battery" {
   expect world.send("join cem") == "err name_taken"
 }
 
+test "a smaller cabinet takes fewer riders, and keeps fewer of the latest reports" {
+  var world = World(2, 1, room: 1_000)
+  for rider in 0..1_000 { world.play(["join r{rider}"]) }
+  expect world.send("join one-more") == "err too_many_riders"
+  expect world.send("join r0") == "err name_taken"
+
+  for _ in 0..1_001 { world.play(["swap r0 1", "open r0 2", "close r0 2"]) }
+  expect world.send("reports").starts_with("ok count=100\nreport=2 ")
+}
+
 test "a ride drains, wears and warms the battery, and can't outlast it" {
   var world = world_after([])
   expect world.send("ride ann 60").ends_with("battery=B4 charge=25 range=20 health=99 temp=49")

@@ -3,10 +3,12 @@
 // A simulated battery swap cabinet, for a fleet's app to test against. README.md has the protocol.
 import cli
 import net
+import runtime
 import tasks
 import server/listener
 import ./cabinet { LockerCount }
 import ./live { Shared }
+import ./room { Room, least_megabytes, megabyte, most_room, room_within }
 import ./talk
 import ./world { World }
 
@@ -25,7 +27,8 @@ fn main() {
   if batteries > options.lockers { fail cli.invalid("cabinet", "--batteries is over --lockers") }
 
   address = options.listen
-  with Shared = live.start(World(options.lockers, batteries), options.manual_clock) {
+  world = World(options.lockers, batteries, room_or_quit())
+  with Shared = live.start(world, options.manual_clock) {
     has_listened = listener.serve(
       address.host,
       address.port,
@@ -36,5 +39,13 @@ fn main() {
       background: live.follow_clock,
     )
     if not has_listened { tasks.quit(1) }
+  }
+}
+
+fn room_or_quit() -> Room {
+  limit = runtime.read(:memory_limit) else return most_room
+  room_within(limit) else {
+    Log.line("cabinet needs at least {least_megabytes}M of memory, and has {limit / megabyte}M")
+    tasks.quit(1)
   }
 }

@@ -4,7 +4,6 @@ import ./battery { BatteryId, Damage }
 import ./locker { Step }
 import ./rider { Name }
 
-const max_kept = 100_000
 const page_size = 100
 
 pub type Incident =
@@ -27,6 +26,7 @@ pub type How = never_opened | left_open | closed_early
 pub data Report { number: Size, time: Size, incident: Incident }
 
 pub type Reports {
+  max_kept: Size,
   latest: Queue<Report> = Queue(),
   count: Size = 0,
   pub readonly history: ProofOnly<List<Incident>> = proof_only([]),  // Even those that aren't kept.
@@ -41,11 +41,11 @@ pub spec fn times_abandoned(incidents: [Incident], at: Int, name: Name) -> Int {
   incidents.count(each => each is :abandoned(left) and left.locker == at and left.rider == name)
 }
 
-pub fn Reports.new() -> Reports { Reports {} }
+pub fn Reports.new(max_kept: Size) -> Reports { Reports { max_kept } }
 
 pub fn Reports.visit_tables(edit self, edit visitor: Visitor) { @latest.visit(edit visitor) }
 
-pub fn Reports.add(edit self, time: Size, incidents: [Incident], limit: Size = max_kept) {
+pub fn Reports.add(edit self, time: Size, incidents: [Incident]) {
   claim @history == old @history + incidents
 
   for at, incident in incidents {
@@ -54,7 +54,7 @@ pub fn Reports.add(edit self, time: Size, incidents: [Incident], limit: Size = m
     @count += 1
     @history = proof_only(@history + [incident])
     @latest.push_back(Report { number: @count, time, incident })
-    if @latest.size() > limit { @latest.pop_front() }
+    if @latest.size() > @max_kept { @latest.pop_front() }
   }
 }
 

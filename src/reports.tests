@@ -3,8 +3,8 @@ fn numbers_after(reports: Reports, number: Size) -> List<Int> {
 }
 
 test "only the latest reports are kept, and they're read a page at a time" {
-  var reports = Reports()
-  for time in 0..250 { reports.add(time, [:failed("ann")], limit: 200) }
+  var reports = Reports(200)
+  for time in 0..250 { reports.add(time, [:failed("ann")]) }
 
   expect numbers_after(reports, 0) == List.filled_by(100, at => 51 + at)
   expect numbers_after(reports, 150) == List.filled_by(100, at => 151 + at)
@@ -16,9 +16,9 @@ test "only the latest reports are kept, and they're read a page at a time" {
 type Few = Int where 1 <= it <= 8
 
 test "the reports agree with a plain list" (batches: List<List<Incident>>, limit: Few) {
-  var reports = Reports(), model = List<Report>()
+  var reports = Reports(limit), model = List<Report>()
   for time, batch in batches {
-    reports.add(time, batch, limit: limit)
+    reports.add(time, batch)
     for incident in batch {
       model.push(Report { number: model.size + 1, time, incident })
     }

@@ -14,8 +14,7 @@ import ./locker {
 import ./refusal { Refusal }
 import ./reports { Reports, times_abandoned, times_quarantined }
 import ./rider { Debt, Name, Rider }
-
-const max_riders = 100_000
+import ./room { Room, most_room }
 
 pub type Seconds = Int where 0 <= it <= 86_400
 pub type VanLoad = Int where 1 <= it <= 100
@@ -24,7 +23,8 @@ pub type Place = locker(Size) | rider(Name)
 pub type World {
   pub readonly now: Size = 0,  // In simulated seconds since the start.
   pub readonly cabinet: Cabinet,
-  pub readonly reports: Reports = Reports(),
+  pub readonly reports: Reports,
+  max_riders: Room,
   riders: Table<Name, Rider> = Table(),
   places: Table<Int, Place> = Table(),  // By the battery's id.
   battery_count: Size,
@@ -138,7 +138,7 @@ pub type World {
     }
   }
 
-pub fn World.new(lockers: LockerCount, batteries: Size) -> World {
+pub fn World.new(lockers: LockerCount, batteries: Size, room: Room = most_room) -> World {
   require batteries <= lockers
 
   var places = Table<Int, Place>()
@@ -154,7 +154,13 @@ pub fn World.new(lockers: LockerCount, batteries: Size) -> World {
     places.put(at + 1, :locker(at))
   }
 
-  World { cabinet: Cabinet(lockers, batteries), places, battery_count: batteries }
+  World {
+    cabinet: Cabinet(lockers, batteries),
+    reports: Reports(room),
+    max_riders: room,
+    places,
+    battery_count: batteries,
+  }
 }
 
 pub fn World.visit_tables(edit self, edit visitor: Visitor) {
@@ -201,8 +207,10 @@ fn World.rested(self, last_seen: Battery, as_of: Size) -> Battery {
 
 // Adds a rider, who brings a new battery.
 pub fn World.join(edit self, name: Name) {
+  claim succeeds == old (not @riders.has(name) and @riders.size() < @max_riders)
+
   if @riders.has(name) { fail Refusal.name_taken }
-  if @riders.size() >= max_riders { fail Refusal.too_many_riders }
+  if @riders.size() >= @max_riders { fail Refusal.too_many_riders }
 
   id = @battery_count + 1
   @riders.put(name, :carrying(Battery(id), @now, none))
