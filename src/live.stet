@@ -43,6 +43,10 @@ pub fn answer(request: Request) -> Text {
 // Keeps up while nobody calls, so that the next request has little to catch up on.
 pub fn follow_clock() {
   while tasks.sleep(1s) is :woke {
-    shared_state.change(Shared, (state, _) => state.catch_up(Clock.monotonic()))
+    // A shortage of memory would otherwise end the server. The runtime logs why it was stopped,
+    // and the next change catches up.
+    tasks.isolated(() => {
+      shared_state.change(Shared, (state, _) => state.catch_up(Clock.monotonic()))
+    }) catch tasks.StopReport(_) {}
   }
 }

@@ -1,5 +1,6 @@
 // Handles one connection: it reads each line, runs it as one change, and sends the reply.
 import net
+import runtime
 import server/listener
 import ./live
 import ./protocol
@@ -16,6 +17,8 @@ pub fn handle_connection(edit connection: listener.Connection) {
   loop {
     connection.mark_idle()  // A shutdown doesn't wait for a connection that is between requests.
     line = connection.read_line(max_line_size)
+    if is_memory_short() { fail listener.EndReason.full }
+
     reply = live.answer(protocol.parse(line)) catch refusal {
       // The client may be speaking another protocol, so its later lines mustn't run as commands.
       if refusal is :unknown_command { return connection.send("err {refusal.name}\n") }
@@ -24,6 +27,14 @@ pub fn handle_connection(edit connection: listener.Connection) {
 
     connection.send("{reply}\n")
   }
+}
+
+// Past three quarters of the limit, a request may be stopped with no reply. Riders and reports
+// leave room below that, so it takes a crowd to get there, and closing connections brings it down.
+fn is_memory_short() -> Bool {
+  runtime.read(:memory_limit) is some(limit)
+    and runtime.read(:memory) is some(used)
+    and used > limit / 4 * 3
 }
 
 pub fn send_goodbye(socket: net.Conn, reason: listener.EndReason) {

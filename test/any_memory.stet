@@ -3,6 +3,7 @@
 import exec
 import net
 import settings
+import tasks
 import ./client {
   Client, field, long_name, memory_limit, server_command, start_server, stop_server,
 }
@@ -54,6 +55,17 @@ fn check_crowd(port: net.Port) {
   if served < 100 { panic("only {served} callers were served") }
 }
 
+// The server takes a moment to find that the crowd has gone.
+fn reconnect(port: net.Port) -> Client {
+  for _ in 0..50 {
+    _ = tasks.sleep(100ms)
+    var client = Client(port)
+    if client.ask("advance 0", "") != "err server_full" { return client }
+  }
+
+  panic("the server is still full")
+}
+
 fn check_when_full(port: net.Port, megabytes: Int) {
   server = start_server(port, ["--lockers", "100", "--batteries", "99"], megabytes)
   var client = Client(port)
@@ -72,6 +84,7 @@ fn check_when_full(port: net.Port, megabytes: Int) {
   _ = client.read("locker=100 ")
 
   check_crowd(port)
+  client = reconnect(port)
   _ = client.ask("reports {made + 197}", "ok count=1")
   _ = client.read("report={made + 198} ")
   _ = client.ask("status {long_name(riders - 1)}", "ok step=none ")
