@@ -401,6 +401,35 @@ test "a broken charger charges nothing until it's repaired" {
   expect world.locker_line(1).contains(" charger=on battery=B1 charge=50 ")
 }
 
+test "a deposit goes to a working charger before a lower one that's broken" {
+  var world = World(3, 1)
+  world.play(["break_charger 2", "join a", "ride a 80"])
+  expect world.send("swap a 40")
+    == "ok step=deposit locker=3 door=unlatched seconds=60 battery=B2 charge=0 range=0 health=99 temp=57"
+
+  _ = world.at_locker("insert", "a", 3)
+  _ = world.at_locker("remove", "a", 1)
+  world.play(["advance 86400"])
+  expect world.send("battery B2") == "ok locker=3 battery=B2 charge=100 range=79 health=99 temp=25"
+}
+
+test "a charger that breaks moves nobody, and a jam sends them to a broken one last" {
+  var world = World(4, 1)
+  world.play(["break_charger 2", "join a", "swap a 40"])
+  for (fault, number) in [("break_charger 3", 3), ("jam 3", 4), ("jam 4", 2)] {
+    world.play([fault])
+    expect world.send("status a")
+      == "ok step=deposit locker={number} door=unlatched seconds=60 battery=B2 {full}"
+  }
+
+  expect world.send("reports") == "ok count=0"
+}
+
+test "a trade takes no notice of a broken charger" {
+  var world = world_after(["break_charger 1"])
+  expect world.send("trade ann 5").starts_with("ok step=trade locker=1 ")
+}
+
 test "a repair ends a quarantine, and a rider who's still waiting can have their battery" {
   var world = world_partway(4)
   world.play(["set B4 temp 90", "cancel ann"])
