@@ -66,6 +66,8 @@ pub type Cabinet { pub readonly lockers: List<Locker> }
   }
   // **Choice.** Each new offer is of the least charged battery that fits.
   claim every method { makes_best_offers(old self, self) }
+  // **Deposits.** Each new one is at the best of the vacant lockers.
+  claim every method { places_deposits_well(old self, self) }
 
 // The first lockers hold full batteries, which are numbered from 1.
 pub fn Cabinet.new(lockers: LockerCount, batteries: Size) -> Cabinet {
@@ -465,6 +467,26 @@ pub spec fn makes_best_offers(before: Cabinet, after: Cabinet) -> Bool {
     if each.visit?.step is some(:collect(km) | :trade(km))
         and before.lockers.get(at)?.visit is none {
       is_best_for(after, at, km)
+    }
+  }
+}
+
+// A rider who has just been sent to deposit wasn't sent to a broken charger while a vacant locker
+// has a working one. Of the lockers whose chargers are alike, they were sent to the lowest.
+pub spec fn places_deposits_well(before: Cabinet, after: Cabinet) -> Bool {
+  every at, chosen in after.lockers {
+    if chosen.visit is some(visit)
+        and visit.step is :deposit(_)
+        and before.lockers.get(at)?.visit?.rider != visit.rider {
+      every other, spare in after.lockers {
+        if spare.is_vacant() {
+          if chosen.is_charger_broken == spare.is_charger_broken {
+            at < other
+          } else {
+            spare.is_charger_broken
+          }
+        }
+      }
     }
   }
 }

@@ -826,6 +826,15 @@ fn check_offers(lockers: [Text], trips: Map<Text, Int>) {
   }
 }
 
+// A rider who has just been sent to deposit is at the first empty locker with the best charger.
+fn check_deposits(before: [Text], after: [Text]) {
+  for at, line in after {
+    if field(line, "state") != "deposit" or field(before[at], "state") == "deposit" { continue }
+    empty = before.filter(each => each.contains(" state=empty door=latched "))
+    expect empty.sorted_by(each => field(each, "charger") == "broken").first() == before[at]
+  }
+}
+
 fn check_batteries(lockers: [Text], statuses: [Text], battery_count: Int) {
   owed = statuses.map(line => field(line, "owes"))
   seen = ((lockers + statuses).map(line => field(line, "battery")) + owed).filter(id => id != "")
@@ -982,6 +991,7 @@ fn act_at_random(may_trade: Bool, may_restock: Bool = false) {
     }
 
     check_offers(lockers, trips)
+    check_deposits(lockers_before, lockers)
     check_batteries(lockers, statuses, battery_count)
     check_quarantine(request, lockers_before, lockers)
     check_quarantine_reports(lockers_before, lockers, reported)

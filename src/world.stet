@@ -5,7 +5,7 @@ import shared_state { Table, Visitor }
 import ./battery { Battery, BatteryId, Condition, Km, is_damaging }
 import ./cabinet {
   Cabinet, LockerCount, departures, goes_on_or_fails, is_swapping, makes_best_offers,
-  new_quarantines,
+  new_quarantines, places_deposits_well,
 }
 import ./locker {
   Awaited, Tampering, Visit, given_back, has_same_custody, is_for_trip, is_safe_to_charge,
@@ -110,6 +110,7 @@ pub type World {
     }
   }
   claim every method { makes_best_offers(old @cabinet, @cabinet) }
+  claim every method { places_deposits_well(old @cabinet, @cabinet) }
   claim every method except [set_battery, tamper] {
     every at, before in old @cabinet.lockers { keeps_quarantine(before, @cabinet.lockers[at]) }
   }
