@@ -13,10 +13,12 @@ None.
 7. A restock only adds batteries, and no more than I asked for. It never moves, replaces or changes one that was already there.
 8. No two batteries ever share a number.
 9. However little memory there is, a cabinet that has started never stops, or leaves a request unanswered, because of the riders and reports that it keeps.
+10. I'm never sent to deposit at a broken charger while an empty locker with a working one could take me.
 
 ## Other rules
 **Swaps**
 - A swap is refused at the start if no battery fits the trip or no locker is empty. The replacement is only chosen when the return's door closes, so a rider can still lose it to another, and then gets their own back.
+- A deposit goes to the lowest empty locker whose charger works, or else to the lowest whose charger is broken, and so does a depositing rider whom a jam sends on. A charger that breaks during a visit moves nobody. Trades and restocks take no notice of chargers.
 - A replacement needs 20% more charge than the trip, so the longest trip that can be planned is 66 km. The least charged one that fits is chosen, and the lowest locker wins a tie.
 - A returned battery is held for its rider, and charged, until they remove a battery. A hold doesn't expire, and nobody can write off a hold or a debt.
 - A rider may take back their own battery while it's hot or flat, but not while it's damaged.

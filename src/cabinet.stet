@@ -93,7 +93,11 @@ fn Cabinet.awaiting(self, name: Name) -> Size? {
   @lockers.find_where(each => each.awaits is some(awaited) and awaited.rider == name)
 }
 
-fn Cabinet.vacancy(self) -> Size? { @lockers.find_where(each => each.is_vacant()) }
+// Picks the locker for a deposit, which only has a broken charger if every vacant one has.
+fn Cabinet.vacancy(self) -> Size? {
+  @lockers.find_where(each => each.is_vacant() and not each.is_charger_broken)
+    else @lockers.find_where(each => each.is_vacant())
+}
 
 // Picks the least charged battery that's fit for the trip, which saves the rest for longer ones.
 fn Cabinet.replacement(self, km: Km) -> Size? {
