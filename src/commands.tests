@@ -203,6 +203,42 @@ test "a rider who leaves the replacement where it is may ask for another" {
   expect world.send("swap ann 10").starts_with("ok step=collect locker=1 ")
 }
 
+// The only replacement has jammed, and ten seconds ago the rider was sent to take B2 back.
+fn taking_back_after(lines: [Str]) -> World {
+  var world = World(2, 1)
+  world.play(["join a", "swap a 1", "open a 2", "insert a 2", "jam 1", "close a 2", "advance 10"])
+  world.play(lines)
+  world
+}
+
+test "a rider who's sent to take their battery back may have a replacement instead" {
+  var world = taking_back_after([])
+  expect world.send("swap a 1") == "err no_replacement"
+  expect world.send("status a") == "ok step=take_back locker=2 door=unlatched seconds=50 held=2"
+
+  world.play(["repair 1"])
+  expect world.send(each("trade a 1", "return a")) == "err in_progress"
+  expect world.send("swap a 40") == "ok step=collect locker=1 door=unlatched seconds=60 held=2"
+  expect world.locker_line(2)
+    == "locker=2 state=held door=latched charger=off rider=a battery=B2 {full}"
+  expect world.send("reports") == "ok count=1\nreport=1 time=0 kind=failed rider=a"
+}
+
+test "once the door to their own battery is open, it's too late for a replacement" {
+  var world = taking_back_after(["repair 1", "swap a 40"])
+  expect world.send("cancel a") == "ok step=take_back locker=2 door=unlatched seconds=60 held=2"
+  world.play(["open a 2"])
+  expect world.send("swap a 40") == "err in_progress"
+  expect world.send("remove a 2") == "ok step=close locker=2 door=open seconds=60 battery=B2 {full}"
+}
+
+test "a rider who asks for a replacement instead, and loses it, gets their own back past a jam" {
+  var world = taking_back_after(["repair 1", "jam 2", "swap a 40"])
+  expect world.locker_line(2).starts_with("locker=2 state=held door=jammed ")
+  world.play(["set B1 charge 59"])
+  expect world.at_locker("remove", "a", 2) == "ok step=none battery=B2 {full}"
+}
+
 test "the proved journeys start from states that riders really reach" {
   expect can_swap(world_after(["ride ann 40"]), "ann", 66)
   expect can_trade(full_cabinet_after([]), "ann", 66)
