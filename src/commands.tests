@@ -904,6 +904,27 @@ fn check_take_back(current: World, name: Str, last_carried: Str) {
   expect field(trial.send("status {name}"), "battery") == last_carried
 }
 
+// Until they open its door, a rider who's sent to take their battery back is answered as they would
+// be with it latched. At any other step, they can't begin again.
+fn check_second_thoughts(current: World, name: Str, status: Str) {
+  if field(status, "step") == "none" { return }
+  var trial = copy current
+  for request in ["trade {name} 30", "return {name}"] {
+    expect trial.send(request) == "err in_progress"
+  }
+
+  reply = trial.send("swap {name} 30")
+  if field(status, "step") == "take_back" and field(status, "door") == "unlatched" {
+    var latched = copy current
+    at = field(status, "locker")
+    latched.play(["open {name} {at}", "close {name} {at}"])
+    expect reply == latched.send("swap {name} 30")
+    if reply.starts_with("ok") { expect trial.send("lockers") == latched.send("lockers") }
+  } else {
+    expect reply == "err in_progress"
+  }
+}
+
 fn check_debt(current: World, name: Str, status: Str) {
   owed = field(status, "owes")
   if owed == "" { return }
@@ -1023,6 +1044,7 @@ fn act_at_random(may_trade: Bool, may_restock: Bool = false) {
       carried = field(statuses[at], "battery")
       if carried != "" { last_carried[name] = carried }
       check_take_back(current, name, last_carried[name])
+      check_second_thoughts(current, name, statuses[at])
       check_debt(current, name, statuses[at])
     }
 

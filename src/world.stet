@@ -235,10 +235,23 @@ fn World.check_joined(self, name: Name) {
 pub fn World.start_swap(edit self, name: Name, km: Km) {
   claim succeeds
     == old (@riders.has(name)
-      and @cabinet.visited_by(name) is none
+      and is_free_to_swap(@cabinet, name)
       and @debt_of(name) is none
       and @cabinet.lockers.any(each => each.can_offer(km))
       and @cabinet.lockers.any(each => each.is_vacant() or each.held_for == name))
+
+  // A rider whose battery is here is sent for a replacement, with a whole minute. Their own stays
+  // held for them as it was, behind a latched door, and nothing is reported.
+  claim identical(@reports, old @reports)
+  claim every at, before in old @cabinet.lockers {
+    if succeeds and before.held_for == name {
+      after = @cabinet.lockers[at]
+      after.held_for == name
+        and after.battery == before.battery
+        and after.visit is none
+        and any each in @cabinet.lockers { each.visit == Visit { rider: name, step: :collect(km) } }
+    }
+  }
 
   @check_joined(name)
   @cabinet.start_swap(name, km)
@@ -513,6 +526,15 @@ pub fn World.tamper(edit self, at: Size, tampering: Tampering) {
 }
 
 // ## Terms for the claims
+
+// The rider is at no locker, or has yet to open the one that's giving their battery back.
+spec fn is_free_to_swap(cabinet: Cabinet, name: Name) -> Bool {
+  every each in cabinet.lockers {
+    if each.visit is some(visit) and visit.rider == name {
+      visit.step is :take_back and not visit.is_open
+    }
+  }
+}
 
 spec fn has_stocked(before: World, after: World, filled: [Size]) -> Bool {
   after.battery_count == before.battery_count + filled.size
