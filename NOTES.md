@@ -14,6 +14,7 @@ None.
 8. No two batteries ever share a number.
 9. However little memory there is, a cabinet that has started never stops, or leaves a request unanswered, because of the riders and reports that it keeps.
 10. I'm never sent to deposit at a broken charger while an empty locker with a working one could take me.
+11. Asking for a replacement instead never costs me my own battery. It stays held for me until I take one out.
 
 ## Other rules
 **Swaps**
@@ -23,6 +24,7 @@ None.
 - A returned battery is held for its rider, and charged, until they remove a battery. A hold doesn't expire, and nobody can write off a hold or a debt.
 - A rider may take back their own battery while it's hot or flat, but not while it's damaged.
 - Each `cancel` restarts the minute for taking back.
+- At step `take_back`, until the door is opened, `swap` latches it and sends the rider to `collect` for the new trip, with a new minute and no report. If no battery fits, it's `no_replacement`, and the visit goes on. With the door open, or at any other step, it's `in_progress`.
 - A rider may `ride` in the middle of a swap or a trade, if they have a battery, and their visit goes on.
 - A return is checked when its door shuts. Until then the rider can pull it out again, even if it's damaged.
 - A rider whose return is quarantined still gets a replacement. If there's none, they have no battery until a later `swap`, or a `repair` and a `cancel`. The quarantine's report doesn't name them.

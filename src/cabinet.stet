@@ -134,8 +134,8 @@ fn Cabinet.check_may_start(self, name: Name) {
   if @awaiting(name) is not none { fail Refusal.owes_battery }
 }
 
-// A rider whose battery is here already goes straight to a replacement. Nothing is reserved for
-// any other rider until they've handed theirs in.
+// A rider whose battery is here already goes straight to a replacement, even if they were about to
+// take it back. Nothing is reserved for any other rider until they've handed theirs in.
 pub fn Cabinet.start_swap(edit self, name: Name, km: Km) {
   claim if succeeds {
     step: Step = if (old self).holding_for(name) is none { :deposit(km) } else { :collect(km) }
@@ -148,8 +148,10 @@ pub fn Cabinet.start_swap(edit self, name: Name, km: Km) {
     }
   }
 
-  @check_may_start(name)
+  giving_back = @lockers.find_where(each => each.is_unopened_take_back(name))
+  if giving_back is none { @check_may_start(name) }
   replacement = @replacement(km) else fail Refusal.no_replacement
+  if giving_back is some(at) { @lockers[at].latch_again(name) }
   if @holding_for(name) is not none { return @lockers[replacement].offer(name, km) }
 
   vacancy = @vacancy() else fail Refusal.no_empty_locker

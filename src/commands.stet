@@ -140,7 +140,8 @@ pub fn run(edit world: World, request: Request) -> Text {
 }
 
 spec fn is_own_doing(before: Visit, action: Action, after: Visit?) -> Bool {
-  visit = after else return action is :cancel | :close(_)
+  wants_replacement = action is :swap(_) and before.step is :take_back and not before.is_open
+  visit = after else return action is :cancel | :close(_) or wants_replacement
   is_giving_back = visit.step is :take_back and action is :cancel | :close(_)
   visit.rider == before.rider and (visit.seconds_left == before.seconds_left or is_giving_back)
 }

@@ -242,6 +242,7 @@ test "a rider who asks for a replacement instead, and loses it, gets their own b
 test "the proved journeys start from states that riders really reach" {
   expect can_swap(world_after(["ride ann 40"]), "ann", 66)
   expect can_trade(full_cabinet_after([]), "ann", 66)
+  expect can_swap(taking_back_after(["repair 1"]), "a", 66)
 
   var held = world_partway(4)
   expect can_take_back(held, "ann", 3)

@@ -4,8 +4,10 @@ part of world
 // **Swapping.** If there's a fit battery, and a place for the rider's own, a rider who owes
 // nothing and follows the cabinet's directions leaves with a fit one from stock.
 pub fn can_swap(take world: World, name: Name, km: Km) -> Bool {
-  require world.riders.has(name) and world.cabinet.visited_by(name) is none
-  require world.debt_of(name) is none
+  require world.riders.has(name) and world.debt_of(name) is none
+  require world.cabinet.lockers.all(
+    each => not each.is_visited_by(name) or each.is_unopened_take_back(name)
+  )
   require world.cabinet.lockers.any(each => each.can_offer(km))
   require world.cabinet.lockers.any(each => each.is_vacant() or each.held_for == name)
   claim succeeds and result

@@ -130,6 +130,10 @@ pub fn Locker.is_visited_by(self, name: Name) -> Bool {
   @visit is some(visit) and visit.rider == name
 }
 
+pub fn Locker.is_unopened_take_back(self, name: Name) -> Bool {
+  @visit is some(visit) and visit.rider == name and visit.step is :take_back and not visit.is_open
+}
+
 pub fn Locker.is_vacant(self) -> Bool {
   claim result == (@battery is none and @awaits is none and @visit is none and not @is_jammed)
 
@@ -216,6 +220,13 @@ pub spec fn given_back(locker: Locker, name: Name) -> Locker {
   var after = locker
   after.give_back(name)
   after
+}
+
+// The rider has asked for a replacement instead, and their own battery stays held.
+pub fn Locker.latch_again(edit self, name: Name) {
+  require @is_unopened_take_back(name)
+
+  @visit = none
 }
 
 pub fn Locker.end_hold(edit self) {
