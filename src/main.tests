@@ -230,6 +230,22 @@ test "a refused request leaves the lockers, the riders and the reports as they w
   })
 }
 
+test "a report that hasn't been made is refused, and the connection stays open" {
+  with_server(["--manual-clock"], () => {
+    expect send("app", "reports 0") == "ok count=0"
+    for after in [1, 500] {
+      reply = write_bytes("app", "reports {after}\n", 1s)
+      expect reply.bytes() == "err no_such_report\n" and not reply.is_closed()
+    }
+
+    _ = send("app", "set B1 damage wet")
+    expect send("app", "reports 0")
+      == "ok count=1\nreport=1 time=0 kind=quarantined locker=1 battery=B1 damage=wet"
+    expect send("app", "reports 1") == "ok count=0"
+    expect send("app", "reports 2") == "err no_such_report"
+  })
+}
+
 test "a line that's too long closes the connection" {
   with_server([], () => {
     reply = write_bytes("app", "lockers{" ".repeat(250)}\n", 1s)
