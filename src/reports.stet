@@ -60,6 +60,10 @@ pub fn Reports.add(edit self, time: Size, incidents: [Incident]) {
 
 // The oldest reports that are still kept, of those with a higher number.
 pub fn Reports.page_after(self, number: Size) -> List<Report> {
+  // A caller can read on from any number that has been reached, even if that report was dropped.
+  // Any other is from before a restart, and an empty page would hide what's new.
+  claim succeeds == (number <= @history.size)
+
   dropped = @count - @latest.size()
   first = max(number - dropped, 0)
   var page = List<Report>()
