@@ -5,6 +5,7 @@ pub type Refusal =
   | no_such_rider
   | no_such_battery
   | no_such_locker
+  | no_such_report  // The number is above the latest report's, as after a restart.
   | name_taken
   | too_many_riders
   | out_of_range  // The rider's battery wouldn't last the ride.

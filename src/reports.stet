@@ -2,6 +2,7 @@
 import shared_state { Queue, Visitor }
 import ./battery { BatteryId, Damage }
 import ./locker { Step }
+import ./refusal { Refusal }
 import ./rider { Name }
 
 const page_size = 100
@@ -63,6 +64,8 @@ pub fn Reports.page_after(self, number: Size) -> List<Report> {
   // A caller can read on from any number that has been reached, even if that report was dropped.
   // Any other is from before a restart, and an empty page would hide what's new.
   claim succeeds == (number <= @history.size)
+
+  if number > @count { fail Refusal.no_such_report }
 
   dropped = @count - @latest.size()
   first = max(number - dropped, 0)

@@ -10,7 +10,7 @@ test "only the latest reports are kept, and they're read a page at a time" {
   expect numbers_after(reports, 150) == List.filled_by(100, at => 151 + at)
   expect numbers_after(reports, 248) == [249, 250]
   expect numbers_after(reports, 250).is_empty()
-  expect numbers_after(reports, 999) fails
+  expect numbers_after(reports, 999) fails :no_such_report
 }
 
 type Few = Int where 1 <= it <= 8
@@ -28,5 +28,5 @@ test "the reports agree with a plain list" (batches: List<List<Incident>>, limit
     expect reports.page_after(after) == model.last_items(limit).filter(each => each.number > after)
   }
 
-  expect reports.page_after(model.size + 1) fails
+  expect reports.page_after(model.size + 1) fails :no_such_report
 }
