@@ -148,6 +148,13 @@ pub fn Cabinet.start_swap(edit self, name: Name, km: Km) {
     }
   }
 
+  claim every at, before in old @lockers {
+    if before.visit is not none {
+      @lockers[at].visit
+        == if succeeds and before.is_unopened_take_back(name) { none } else { before.visit }
+    }
+  }
+
   giving_back = @lockers.find_where(each => each.is_unopened_take_back(name))
   if giving_back is none { @check_may_start(name) }
   replacement = @replacement(km) else fail Refusal.no_replacement

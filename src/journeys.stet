@@ -12,6 +12,7 @@ pub fn can_swap(take world: World, name: Name, km: Km) -> Bool {
   require world.cabinet.lockers.any(each => each.is_vacant() or each.held_for == name)
   claim succeeds and result
 
+  prove is_free_to_swap(world.cabinet, name)
   world.start_swap(name, km)
   if world.rider(name) is :carrying(_, _, _) {
     hand_in(edit world, name, km, world.cabinet.visited_by(name) else return false)
@@ -22,6 +23,7 @@ pub fn can_swap(take world: World, name: Name, km: Km) -> Bool {
 
   // The door that they're sent to offers a replacement, so what's behind it is fit.
   prove offered.visit == Visit { rider: name, step: :collect(km) }
+  prove offered.battery is some(pack) and pack.is_fit_for(km) and offered.held_for is none
   collect(edit world, name, km, full)
   world.rider(name) is :carrying(pack, _, _)
     and offered.battery == pack

@@ -253,6 +253,18 @@ pub fn World.start_swap(edit self, name: Name, km: Km) {
     }
   }
 
+  // This is now their trip, and nobody else's changes.
+  claim every other: Name {
+    every trip: Km {
+      is_swapping(@cabinet, other, trip)
+        == if succeeds and other == name {
+          trip == km
+        } else {
+          is_swapping(old @cabinet, other, trip)
+        }
+    }
+  }
+
   @check_joined(name)
   @cabinet.start_swap(name, km)
 }
