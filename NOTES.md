@@ -1,7 +1,7 @@
 # Notes
 
 ## Open questions
-None.
+- **Is exit code 2 acceptable for a `STET_MEMORY` under 16M?** The ticket asks for 1 under any limit that's too small. Stet's runtime refuses those values before the cabinet's code runs, and its message asks for 16M, where the cabinet needs 29M.
 
 ## Rules that must always hold
 1. Neither a swap nor a trade ever offers me a battery that's hot, faulty, too low for my trip or held for someone.
@@ -69,3 +69,4 @@ None.
 
 **Sizes**
 - Riders never leave, so their room is never freed. Only the latest reports are kept, and only a gap in the numbers shows that older ones were dropped.
+- A number too large for any cabinet to reach, over 2^56, is `bad_arguments` to `reports`, and not `no_such_report`.

@@ -58,3 +58,6 @@ These are besides the first review's seven.
 5. **A quarantine report doesn't say who returned the battery.** Once that rider has a replacement, no reply links them to it. Should it name them?
 6. **A caller who polls `reports` can miss a restart.** Numbers start again at 1, and `reports 500` gives `ok count=0` until the new cabinet passes 500. Should a number that hasn't been reached be refused?
 7. **Any wear counts as a whole 1% for warming.** On a new battery, `ride a 49` ends at 44 °C, but `ride a 1` and `ride a 48` end at 45 °C, which is hot. That agrees with the `health=99` that's shown, and not with 1% in 1,000 km.
+
+## 2027-01-07: the owner's answers
+The bug under a small memory limit is fixed, and so are the first review's point 3 and the second's points 3 and 6. The other points stay as they are, and NOTES.md has their rules.
