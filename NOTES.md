@@ -1,8 +1,5 @@
 # Notes
 
-## Open questions
-- **Is exit code 2 acceptable for a `STET_MEMORY` under 16M?** The ticket asks for 1 under any limit that's too small. Stet's runtime refuses those values before the cabinet's code runs, and its message asks for 16M, where the cabinet needs 29M.
-
 ## Rules that must always hold
 1. Neither a swap nor a trade ever offers me a battery that's hot, faulty, too low for my trip or held for someone.
 2. Every battery is in exactly one locker or with one rider, even when I carry two.
