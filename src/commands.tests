@@ -1,44 +1,22 @@
-import sim
+// Examples of each command. random_play.tests checks the same rules on requests drawn at random.
+import ./fixtures {
+  TestWorld, cooler, fresh, full, full_cabinet_after, owing_after, spent, stocked,
+  taking_back_after, world_after, world_partway,
+}
 import ./world { can_hand_back, can_swap, can_take_back, can_trade }
-
-// Handles a request as talk.stet does. It needs no draft, since a refusal changes nothing.
-fn World.send(edit self, line: Str) -> Text {
-  run(edit self, protocol.parse(line)) catch refusal { "err {refusal.name}" }
-}
-
-fn World.play(edit self, lines: [Str]) {
-  for line in lines { expect @send(line).starts_with("ok") }
-}
-
-// Opens a locker, does something there and closes it. Returns the last reply.
-fn World.at_locker(edit self, command: Str, name: Str, number: Int) -> Text {
-  @play(["open {name} {number}", "{command} {name} {number}"])
-  @send("close {name} {number}")
-}
-
-fn World.locker_line(edit self, number: Int) -> Text { copy @send("lockers").lines()[number] }
-
-// Five lockers, with B1 to B3 in the first three. Ann has B4, and Bo has B5.
-fn world_after(lines: [Str]) -> World {
-  var world = World(5, 3)
-  world.play(["join ann", "join bo"])
-  world.play(lines)
-  world
-}
 
 // ## On the road
 
 test "a rider joins with a new battery" {
   var world = world_after([])
-  expect world.send("join cem") == "ok step=none battery=B6 charge=100 range=80 health=100 temp=25"
-  expect world.send("battery B6")
-    == "ok rider=cem battery=B6 charge=100 range=80 health=100 temp=25"
+  expect world.send("join cem") == "ok step=none battery=B6 {full}"
+  expect world.send("battery B6") == "ok rider=cem battery=B6 {full}"
   expect world.send("battery B2").starts_with("ok locker=2 battery=B2 ")
   expect world.send("join cem") == "err name_taken"
 }
 
 test "a smaller cabinet takes fewer riders, and keeps fewer of the latest reports" {
-  var world = World(2, 1, room: 1_000)
+  var world = TestWorld(2, 1, room: 1_000)
   for rider in 0..1_000 { world.play(["join r{rider}"]) }
   expect world.send("join one-more") == "err too_many_riders"
   expect world.send("join r0") == "err name_taken"
@@ -52,7 +30,7 @@ test "a ride drains, wears and warms the battery, and can't outlast it" {
   expect world.send("ride ann 60").ends_with("battery=B4 charge=25 range=20 health=99 temp=49")
   expect world.send("ride ann 21") == "err out_of_range"
   expect world.send("ride ann 20").ends_with("battery=B4 charge=0 range=0 health=99 temp=57")
-  expect world.send("status bo").ends_with("battery=B5 charge=100 range=80 health=100 temp=25")
+  expect world.send("status bo").ends_with("battery=B5 {full}")
 }
 
 test "a bad request is told why" {
@@ -104,8 +82,7 @@ test "a rider hands in a spent battery and leaves with a full one" {
 
   world.play(["open ann 1"])
   expect world.send("remove ann 1").starts_with("ok step=close locker=1 door=open")
-  expect world.send("close ann 1")
-    == "ok step=none battery=B1 charge=100 range=80 health=100 temp=25"
+  expect world.send("close ann 1") == "ok step=none {fresh}"
   expect world.locker_line(4)
     .starts_with("locker=4 state=stock door=latched charger=on battery=B4 charge=50")
   expect world.send("battery B1").starts_with("ok rider=ann ")
@@ -154,23 +131,6 @@ test "only the rider at a locker can use it, and only in a possible order" {
 
 // ## Taking a battery back
 
-// Ann's whole swap, in which she gives B4 for B1.
-const anns_swap: List<Text> = [
-  "swap ann 5",
-  "open ann 4",
-  "insert ann 4",
-  "close ann 4",
-  "open ann 1",
-  "remove ann 1",
-  "close ann 1",
-]
-
-fn world_partway(steps: Size) -> World {
-  var world = world_after([])
-  for line in anns_swap[..steps] { world.play([line]) }
-  world
-}
-
 test "a rider who cancels at any step ends up with one battery, and the doors all latch" {
   steps = each(0..=7)
   var world = world_partway(steps)
@@ -187,7 +147,7 @@ test "a rider who cancels at any step ends up with one battery, and the doors al
 }
 
 test "when another rider gets the last replacement, the returned battery is given back" {
-  var world = World(3, 1)
+  var world = TestWorld(3, 1)
   world.play(["join ann", "join bo", "swap ann 5", "swap bo 5"])
   expect world.at_locker("insert", "bo", 3).starts_with("ok step=collect locker=1 ")
 
@@ -201,14 +161,6 @@ test "a rider who leaves the replacement where it is may ask for another" {
   var world = world_partway(5)
   expect world.send("close ann 1") == "ok step=none held=4"
   expect world.send("swap ann 10").starts_with("ok step=collect locker=1 ")
-}
-
-// The only replacement has jammed, and ten seconds ago the rider was sent to take B2 back.
-fn taking_back_after(lines: [Str]) -> World {
-  var world = World(2, 1)
-  world.play(["join a", "swap a 1", "open a 2", "insert a 2", "jam 1", "close a 2", "advance 10"])
-  world.play(lines)
-  world
 }
 
 test "a rider who's sent to take their battery back may have a replacement instead" {
@@ -240,24 +192,24 @@ test "a rider who asks for a replacement instead, and loses it, gets their own b
 }
 
 test "the proved journeys start from states that riders really reach" {
-  expect can_swap(world_after(["ride ann 40"]), "ann", 66)
-  expect can_trade(full_cabinet_after([]), "ann", 66)
-  expect can_swap(taking_back_after(["repair 1"]), "a", 66)
+  expect can_swap(world_after(["ride ann 40"]).inner, "ann", 66)
+  expect can_trade(full_cabinet_after([]).inner, "ann", 66)
+  expect can_swap(taking_back_after(["repair 1"]).inner, "a", 66)
 
   var held = world_partway(4)
-  expect can_take_back(held, "ann", 3)
+  expect can_take_back(held.inner, "ann", 3)
   held.play(["advance 60", "jam 5"])
-  expect can_swap(held, "ann", 66)
+  expect can_swap(held.inner, "ann", 66)
 
   owing = owing_after([each("advance 0", "advance 86400"), "jam 1", "set B3 temp 90"])
-  :carrying(_, _, some(debt)) = owing.rider("ann") else panic("she owes a battery")
-  expect can_hand_back(owing, "ann", debt)
+  :carrying(_, _, some(debt)) = owing.inner.rider("ann") else panic("she owes a battery")
+  expect can_hand_back(owing.inner, "ann", debt)
 }
 
 // ## Time
 
 test "a hot return cools before it's charged or offered" {
-  var world = World(2, 1)
+  var world = TestWorld(2, 1)
   world.play(["join ann", "join bo", "ride ann 60", "swap ann 5"])
   _ = world.at_locker("insert", "ann", 2)
   _ = world.at_locker("remove", "ann", 1)
@@ -317,7 +269,7 @@ test "closing a door without moving the battery abandons the swap at once" {
 }
 
 test "a battery is held for its rider for as long as they stay away" {
-  var world = World(3, 1)
+  var world = TestWorld(3, 1)
   world.play(["join ann", "join bo", "ride ann 9", "swap ann 5"])
   _ = world.at_locker("insert", "ann", 2)
   world.play(["advance 86400", "swap bo 60"])
@@ -439,7 +391,7 @@ test "a broken charger charges nothing until it's repaired" {
 }
 
 test "a deposit goes to a working charger before a lower one that's broken" {
-  var world = World(3, 1)
+  var world = TestWorld(3, 1)
   world.play(["break_charger 2", "join a", "ride a 80"])
   expect world.send("swap a 40")
     == "ok step=deposit locker=3 door=unlatched seconds=60 battery=B2 charge=0 range=0 health=99 temp=57"
@@ -451,7 +403,7 @@ test "a deposit goes to a working charger before a lower one that's broken" {
 }
 
 test "a charger that breaks moves nobody, and a jam sends them to a broken one last" {
-  var world = World(4, 1)
+  var world = TestWorld(4, 1)
   world.play(["break_charger 2", "join a", "swap a 40"])
   for (fault, number) in [("break_charger 3", 3), ("jam 3", 4), ("jam 4", 2)] {
     world.play([fault])
@@ -470,24 +422,11 @@ test "a trade takes no notice of a broken charger" {
 test "a repair ends a quarantine, and a rider who's still waiting can have their battery" {
   var world = world_partway(4)
   world.play(["set B4 temp 90", "cancel ann"])
-  expect world.send("repair 4")
-    .ends_with(" rider=ann battery=B4 charge=100 range=80 health=100 temp=25")
+  expect world.send("repair 4").ends_with(" rider=ann battery=B4 {full}")
   expect world.send("cancel ann").starts_with("ok step=take_back locker=4 ")
 }
 
 // ## A trade
-
-const spent = "battery=B3 charge=25 range=20 health=99 temp=49"
-const cooler = "battery=B3 charge=25 range=20 health=99 temp=48"
-const fresh = "battery=B1 charge=100 range=80 health=100 temp=25"
-
-// Two lockers, with B1 and B2 in them. Ann has ridden B3 for 60 km.
-fn full_cabinet_after(lines: [Str]) -> World {
-  var world = World(2, 2)
-  world.play(["join ann", "ride ann 60"])
-  world.play(lines)
-  world
-}
 
 test "a full cabinet refuses a swap, and offers a trade" {
   var world = full_cabinet_after([])
@@ -505,7 +444,7 @@ test "a trade chooses its replacement as a swap does" {
 }
 
 test "a rider can trade past someone who walked away, and is never offered their battery" {
-  var world = World(3, 2)
+  var world = TestWorld(3, 2)
   world.play(["join ann", "swap ann 5", "open ann 3", "insert ann 3", "close ann 3"])
   expect world.send("trade ann 5") == "err in_progress"
 
@@ -513,7 +452,7 @@ test "a rider can trade past someone who walked away, and is never offered their
   expect world.send("trade ann {each(5, 67)}") == "err hands_empty"
   expect world.send("swap bob 5") == "err no_empty_locker"
   expect world.send("trade bob 5")
-    == "ok step=trade locker=1 door=unlatched seconds=60 battery=B4 charge=100 range=80 health=100 temp=25"
+    == "ok step=trade locker=1 door=unlatched seconds=60 battery=B4 {full}"
   expect world.send("cancel ann") == "ok step=take_back locker=3 door=unlatched seconds=60 held=3"
 }
 
@@ -578,13 +517,6 @@ test "only the rider who's offered a trade can take it, and only where it's offe
 }
 
 // ## Owing a battery
-
-// Ann has taken B1 in a trade, and owes B3 to the open locker.
-fn owing_after(lines: [Str]) -> World {
-  var world = full_cabinet_after(["trade ann 40", "open ann 1", "remove ann 1"])
-  world.play(lines)
-  world
-}
 
 test "a rider who leaves with both gets no other, and the locker awaits them alone" {
   var world = owing_after(["join bob"])
@@ -713,15 +645,8 @@ test "each return that ends without the battery is reported again" {
 
 // ## Restocking
 
-// The line for a locker that has just been given this battery.
-fn stocked(number: Int, id: Str, charger: Str = "off") -> Text {
-  "locker={number} state=stock door=latched charger={charger} battery={id} {full}"
-}
-
-const full = "charge=100 range=80 health=100 temp=25"
-
 test "a restock fills the lowest lockers first, and shares its numbers with join" {
-  var world = World(8, 6)
+  var world = TestWorld(8, 6)
   expect world.send("restock 1").lines() == ["ok count=1", stocked(7, "B7")]
   expect world.send("join ann") == "ok step=none battery=B8 {full}"
   expect world.send("restock 5").lines() == ["ok count=1", stocked(8, "B9")]
@@ -734,7 +659,7 @@ test "a restock fills the lowest lockers first, and shares its numbers with join
 }
 
 test "a restock may fill a bare cabinet, which then trades but can't swap" {
-  var world = World(2, 0)
+  var world = TestWorld(2, 0)
   world.play(["join ann", "ride ann 60"])
   expect world.send("trade ann 40") == "err no_replacement"
   expect world.send("restock 100").lines() == ["ok count=2", stocked(1, "B2"), stocked(2, "B3")]
@@ -744,7 +669,7 @@ test "a restock may fill a bare cabinet, which then trades but can't swap" {
 }
 
 test "a restock passes over a jam, and fills a locker whose charger is broken" {
-  var world = World(3, 0)
+  var world = TestWorld(3, 0)
   world.play(["jam 1", "break_charger 2"])
   expect world.send("restock 3").lines()
     == ["ok count=2", stocked(2, "B1", charger: "broken"), stocked(3, "B2")]
@@ -753,7 +678,7 @@ test "a restock passes over a jam, and fills a locker whose charger is broken" {
 }
 
 test "a restock passes over a rider's door, and its battery can finish their swap" {
-  var world = World(3, 1)
+  var world = TestWorld(3, 1)
   world.play(["join ann", "swap ann 40", "advance 10"])
   expect world.send("restock 5").lines() == ["ok count=1", stocked(3, "B3")]
   expect world.send("status ann")
@@ -788,284 +713,4 @@ test "a swap fails if its locker jams after a restock has filled the others" {
   var world = world_after(["swap ann 5", "restock 1", "jam 4"])
   expect world.send("status ann") == "ok step=none battery=B4 {full}"
   expect world.send("reports") == "ok count=1\nreport=1 time=0 kind=failed rider=ann"
-}
-
-// ## Everything at once
-// Three riders and a saboteur act at random, and the rules in NOTES.md are checked after each
-// request. The checks read only the replies, as the fleet's app would.
-
-const names: List<Text> = ["ann", "bo", "cem"]
-const locker_count = 5
-
-// The value of a field after the line's first word, or "" if there's none.
-fn field(line: Str, key: Str) -> Text {
-  rest = line.cut_text(" {key}=").1 else return ""
-  copy rest.words().first() else ""
-}
-
-fn number(line: Str, key: Str) -> Int { field(line, key).to_int() else panic("no {key} in {line}") }
-
-fn World.locker_lines(edit self) -> List<Text> {
-  @send("lockers").lines()[1..].map(line => copy line)
-}
-
-fn World.statuses(edit self) -> List<Text> { names.map(name => @send("status {name}")) }
-
-// What a rider who follows the cabinet's directions would do next.
-fn next_move(name: Str, status: Str, may_trade: Bool) -> Text {
-  step = field(status, "step")
-  if step == "none" {
-    if field(status, "owes") != "" { return "return {name}" }
-    command = if may_trade { sim.one_of(["swap", "trade"]) } else { "swap" }
-    return "{command} {name} {1 + Sim.below(70)}"
-  }
-
-  has_battery = field(status, "battery") != ""
-  verb = if field(status, "door") != "open" {
-    "open"
-  } else if step == "deposit" {
-    if has_battery { "insert" } else { "close" }
-  } else if step == "trade" {
-    "remove"
-  } else if step == "return" {
-    "insert"
-  } else {
-    if has_battery { "close" } else { "remove" }
-  }
-
-  "{verb} {name} {field(status, "locker")}"
-}
-
-fn random_request(statuses: [Text], battery_count: Int, may_trade: Bool) -> Text {
-  who = Sim.below(names.size)
-  name = names[who]
-  (at, id) = (1 + Sim.below(locker_count), 1 + Sim.below(battery_count))
-  match Sim.below(32) {
-    0..=3 => "{sim.one_of(["open", "insert", "remove", "close"])} {name} {at}"
-    4 => "cancel {name}"
-    5 => "ride {name} {1 + Sim.below(60)}"
-    6 => "advance {sim.one_of([1, 30, 59, 1_000])}"
-    7 => "set B{id} {sim.one_of(["charge", "health", "temp"])} {Sim.below(101)}"
-    8 => "set B{id} {sim.one_of(["damage wet", "temp 44", "temp 45", "charge 100"])}"
-    9 => "{sim.one_of(["jam", "break_charger"])} {at}"
-    10 | 11 => "repair {at}"
-    12 if may_trade => "{sim.one_of(["swap", "trade"])} {name} {1 + Sim.below(70)}"
-    13 if may_trade => "return {name}"
-    else => next_move(name, statuses[who], may_trade)
-  }
-}
-
-fn check_offers(lockers: [Text], trips: Map<Text, Int>) {
-  for line in lockers {
-    if field(line, "state") is not "collect" | "trade" { continue }
-    expect field(line, "damage") == "" and number(line, "temp") < 45
-    expect number(line, "range") >= trips[field(line, "rider")] * 6 / 5
-  }
-}
-
-// A rider who has just been sent to deposit is at the first empty locker with the best charger.
-fn check_deposits(before: [Text], after: [Text]) {
-  for at, line in after {
-    if field(line, "state") != "deposit" or field(before[at], "state") == "deposit" { continue }
-    empty = before.filter(each => each.contains(" state=empty door=latched "))
-    expect empty.sorted_by(each => field(each, "charger") == "broken").first() == before[at]
-  }
-}
-
-fn check_batteries(lockers: [Text], statuses: [Text], battery_count: Int) {
-  owed = statuses.map(line => field(line, "owes"))
-  seen = ((lockers + statuses).map(line => field(line, "battery")) + owed).filter(id => id != "")
-  expect seen.sorted() == List.filled_by(battery_count, at => "B{at + 1}").sorted()
-}
-
-// Works out from the lockers' lines what a restock should do, and returns how many it adds.
-fn check_restock(count: Int, battery_count: Int, before: [Text], after: [Text], reply: Str) -> Int {
-  var filled = List<Text>()
-  for at, line in before {
-    if filled.size < count and line.contains(" state=empty door=latched ") {
-      filled.push(stocked(at + 1, "B{battery_count + filled.size + 1}", field(line, "charger")))
-      expect after[at] == filled.last()
-    } else {
-      expect after[at] == line
-    }
-  }
-
-  expect reply == "ok count={filled.size}" + filled.map(line => "\n{line}").join("")
-  filled.size
-}
-
-fn check_take_back(current: World, name: Str, last_carried: Str) {
-  var trial = copy current
-  if field(trial.send("battery {last_carried}"), "damage") != "" { return }
-  status = trial.send("cancel {name}")
-  if field(status, "battery") == "" {
-    _ = trial.at_locker("remove", name, number(status, "locker"))
-  }
-
-  expect field(trial.send("status {name}"), "battery") == last_carried
-}
-
-// Until they open its door, a rider who's sent to take their battery back is answered as they would
-// be with it latched. At any other step, they can't begin again.
-fn check_second_thoughts(current: World, name: Str, status: Str) {
-  if field(status, "step") == "none" { return }
-  var trial = copy current
-  for request in ["trade {name} 30", "return {name}"] {
-    expect trial.send(request) == "err in_progress"
-  }
-
-  reply = trial.send("swap {name} 30")
-  if field(status, "step") == "take_back" and field(status, "door") == "unlatched" {
-    var latched = copy current
-    at = field(status, "locker")
-    latched.play(["open {name} {at}", "close {name} {at}"])
-    expect reply == latched.send("swap {name} 30")
-    if reply.starts_with("ok") { expect trial.send("lockers") == latched.send("lockers") }
-  } else {
-    expect reply == "err in_progress"
-  }
-}
-
-fn check_debt(current: World, name: Str, status: Str) {
-  owed = field(status, "owes")
-  if owed == "" { return }
-
-  var trial = copy current
-  for command in ["swap", "trade"] { expect trial.send("{command} {name} 1").starts_with("err ") }
-  visit: Text = if field(status, "step") == "none" { trial.send("return {name}") } else { status }
-  at = number(visit, "locker")
-  if field(visit, "door") != "open" { trial.play(["open {name} {at}"]) }
-  for other in 1..=locker_count {
-    expect trial.send("remove {name} {other}") == "err hands_full"
-  }
-
-  trial.play(["insert {name} {at}", "close {name} {at}"])
-  expect number(trial.send("battery {owed}"), "locker") == at
-  expect field(trial.send("status {name}"), "owes") == ""
-}
-
-fn check_quarantine(request: Str, before: [Text], after: [Text]) {
-  for at, line in before {
-    if field(line, "state") != "quarantined" or request == "repair {at + 1}" { continue }
-    expect field(after[at], "state") == "quarantined"
-    expect field(after[at], "battery") == field(line, "battery")
-    expect request.starts_with("set ") or field(after[at], "charge") == field(line, "charge")
-  }
-}
-
-fn check_quarantine_reports(before: [Text], after: [Text], reported: Str) {
-  var begun = 0
-  for at, line in after {
-    if line == before[at] or field(line, "state") != "quarantined" { continue }
-    if field(before[at], "state") == "quarantined" { continue }
-    begun += 1
-    pack = "battery={field(line, "battery")} damage={field(line, "damage")}"
-    expect reported.contains(" kind=quarantined locker={at + 1} {pack}")
-  }
-
-  expect reported.count(" kind=quarantined ") == begun
-}
-
-// A swap has failed if it ends without a replacement, and its rider didn't cancel or abandon it.
-fn check_failure_reports(request: Str, before: [Text], after: [Text], reported: Str) {
-  var failures = 0
-  for at, name in names {
-    if after[at] != before[at]
-        and field(before[at], "step") is "deposit" | "collect" | "trade"
-        and field(after[at], "step") is "none" | "take_back"
-        and request != "cancel {name}"
-        and not reported.contains(" kind=abandoned rider={name} ") {
-      failures += 1
-      expect reported.contains(" kind=failed rider={name}")
-    }
-  }
-
-  expect reported.count(" kind=failed ") == failures
-}
-
-fn check_unreturned_reports(before: [Text], after: [Text], reported: Str) {
-  var ended = 0
-  for at, name in names {
-    if field(before[at], "step") != "return" or field(after[at], "step") != "none" { continue }
-    ended += 1
-    debt = "locker={field(before[at], "locker")} battery={field(before[at], "owes")}"
-    expect reported.contains(" kind=unreturned rider={name} {debt}")
-  }
-
-  expect reported.count(" kind=unreturned ") == ended
-}
-
-fn check_walking_away(current: World, statuses: [Text], last_report: Int) {
-  var trial = copy current
-  trial.play(["advance 60"])
-  expect trial.locker_lines().all(line => field(line, "door") is "latched" | "jammed")
-
-  reported = trial.send("reports {last_report}")
-  for at, status in statuses {
-    visits = if field(status, "step") == "none" { 0 } else { 1 }
-    expect reported.count("kind=abandoned rider={names[at]} ") == visits
-  }
-}
-
-fn act_at_random(may_trade: Bool, may_restock: Bool = false) {
-  stock = if may_restock { Sim.below(3) } else { 3 }
-  var current = World(locker_count, stock), battery_count = stock + names.size
-  var trips = Map<Text, Int>(), last_carried = Map<Text, Text>(), last_report = 0
-  for name in names {
-    last_carried[name] = field(current.send("join {name}"), "battery")
-  }
-
-  var lockers = current.locker_lines(), statuses = current.statuses()
-  for turn in 0..200 {
-    van_load: Int? = if may_restock and Sim.below(20) == 0 { 1 + Sim.below(2) } else { none }
-    request = van_load.map(count => "restock {count}")
-      else random_request(statuses, battery_count, may_trade)
-    reply = current.send(request)
-    is_accepted = reply.starts_with("ok")
-    if is_accepted and request.words().list() is ["swap" | "trade", name, km] {
-      trips[name] = km.to_int() else panic("the distance is a number")
-    }
-
-    lockers_before = replace(edit lockers, current.locker_lines())
-    statuses_before = replace(edit statuses, current.statuses())
-    reported = current.send("reports {last_report}")
-    new_reports = number(reported, "count")
-    last_report += new_reports
-    if van_load is some(count) {
-      battery_count += check_restock(count, battery_count, lockers_before, lockers, reply)
-      expect statuses == statuses_before and new_reports == 0
-    }
-
-    if not is_accepted {
-      expect lockers == lockers_before and statuses == statuses_before and new_reports == 0
-      if turn > 0 { continue }  // This state has been checked already.
-    }
-
-    for at, name in names {
-      carried = field(statuses[at], "battery")
-      if carried != "" { last_carried[name] = carried }
-      check_take_back(current, name, last_carried[name])
-      check_second_thoughts(current, name, statuses[at])
-      check_debt(current, name, statuses[at])
-    }
-
-    check_offers(lockers, trips)
-    check_deposits(lockers_before, lockers)
-    check_batteries(lockers, statuses, battery_count)
-    check_quarantine(request, lockers_before, lockers)
-    check_quarantine_reports(lockers_before, lockers, reported)
-    check_failure_reports(request, statuses_before, statuses, reported)
-    check_unreturned_reports(statuses_before, statuses, reported)
-    check_walking_away(current, statuses, last_report)
-  }
-}
-
-test "the rules hold, whatever riders do and whatever breaks" {
-  simulate(() => act_at_random(may_trade: false))
-}
-
-test "the rules hold when riders trade as well" { simulate(() => act_at_random(may_trade: true)) }
-
-test "the rules hold when the van comes as well" {
-  simulate(() => act_at_random(may_trade: true, may_restock: true))
 }
