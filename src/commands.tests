@@ -33,6 +33,19 @@ test "a ride drains, wears and warms the battery, and can't outlast it" {
   expect world.send("status bo").ends_with("battery=B5 {full}")
 }
 
+test "a ride warms by the health that's shown, up to 60 degrees, and never cools" {
+  var world = TestWorld(8, 6)
+  world.play(["join a", "join b", "join c"])
+  expect world.send("ride a 49").ends_with(" charge=38 range=31 health=99 temp=44")
+  world.play(["ride b 1"])
+  expect world.send("ride b 48").ends_with(" charge=38 range=31 health=99 temp=45")
+
+  world.play(["set B9 health 50"])
+  expect world.send("ride c 40").ends_with(" charge=0 range=0 health=49 temp=60")
+  world.play(["set B7 temp 65"])
+  expect world.send("ride a 1").ends_with(" charge=37 range=30 health=99 temp=65")
+}
+
 test "a bad request is told why" {
   var world = world_after([])
   for (line, refusal) in [
@@ -127,6 +140,18 @@ test "only the rider at a locker can use it, and only in a possible order" {
   world.play(["close ann 4", "open ann 1", "remove ann 1"])
   expect world.send("open ann 4") == "err latched"
   expect world.send("insert ann 1") == "err wrong_step"
+}
+
+test "the rider and their hands are checked before a locker that doesn't exist" {
+  var world = TestWorld(8, 6)
+  world.play(["join a"])
+  expect world.send("remove a 9") == "err hands_full"
+  expect world.send("insert a 9") == "err no_such_locker"
+  expect world.send("close b 9") == "err no_such_rider"
+
+  world.play(["swap a 5", "open a 7", "insert a 7"])
+  expect world.send("insert a 9") == "err hands_empty"
+  expect world.send("remove a 9") == "err no_such_locker"
 }
 
 // ## Taking a battery back
@@ -256,6 +281,21 @@ test "a swap that's left at any step is reported after a minute, and the doors a
   expect world.send("lockers").count("door=latched") == 5
 }
 
+test "visits that run out in the same second are reported by locker" {
+  var world = TestWorld(8, 6)
+  world.play(["join a", "join b", "join c"])
+  world.play(["swap a 5", "open a 7", "insert a 7", "set B7 damage wet"])
+  world.play(["trade c 5", "trade b 5", "open c 1", "remove c 1", "advance 60"])
+  expect world.send("reports").lines() == [
+    "ok count=5",
+    "report=1 time=60 kind=abandoned rider=c locker=1 step=return how=left_open",
+    "report=2 time=60 kind=unreturned rider=c locker=1 battery=B9",
+    "report=3 time=60 kind=abandoned rider=b locker=2 step=trade how=never_opened",
+    "report=4 time=60 kind=quarantined locker=7 battery=B7 damage=wet",
+    "report=5 time=60 kind=abandoned rider=a locker=7 step=deposit how=left_open held=7",
+  ]
+}
+
 test "a swap that's finished or canceled isn't reported" {
   var world = world_partway(7)
   world.play(["swap bo 5", "cancel bo", "advance 100"])
@@ -322,6 +362,15 @@ test "a damaged return is reported once and not given back, however its door com
   expect world.send("swap ann 5").starts_with("ok step=collect locker=1 ")
 }
 
+test "more damage in quarantine isn't reported again" {
+  var world = TestWorld(8, 6)
+  world.play(["set B1 damage wet"])
+  expect world.send("set B1 temp 80").ends_with(" temp=80 damage=wet")
+  expect world.send("set B1 damage cracked").ends_with(" temp=80 damage=cracked")
+  expect world.send("reports")
+    == "ok count=1\nreport=1 time=0 kind=quarantined locker=1 battery=B1 damage=wet"
+}
+
 test "a replacement that goes bad is withdrawn, even with its door open" {
   var world = world_partway(each(4, 5))
   condition = each("temp 45", "charge 7", "health 7", "damage cracked")
@@ -377,6 +426,20 @@ test "the trip that a rider asked for still decides, after a jam and a withdrawn
   expect world.send("status ann").starts_with("ok step=collect locker=1 ")
 }
 
+test "a jam gives a collecting rider who has left a new minute" {
+  var world = TestWorld(8, 6)
+  world.play(["join a", "swap a 40", "open a 7", "insert a 7", "close a 7"])
+  world.play(["advance 59", "jam 1", "advance 59"])
+  expect world.send("status a") == "ok step=collect locker=2 door=unlatched seconds=1 held=7"
+  expect world.send("reports") == "ok count=0"
+
+  world.play(["advance 1"])
+  expect world.send("reports").lines() == [
+    "ok count=1",
+    "report=1 time=119 kind=abandoned rider=a locker=2 step=collect how=never_opened held=7",
+  ]
+}
+
 test "a jam doesn't stop a rider whose door is already open" {
   var world = world_partway(5)
   world.play(["jam 1", "remove ann 1", "close ann 1"])
@@ -419,6 +482,17 @@ test "a trade takes no notice of a broken charger" {
   expect world.send("trade ann 5").starts_with("ok step=trade locker=1 ")
 }
 
+test "a repair leaves charge and wear alone, and doesn't cool a healthy battery" {
+  var world = TestWorld(8, 6)
+  world.play(["set B1 health 80", "set B1 charge 40", "set B1 temp 90", "advance 600"])
+  expect world.send("repair 1")
+    == "ok locker=1 state=stock door=latched charger=on battery=B1 charge=40 range=25 health=80 temp=25"
+
+  world.play(["set B2 temp 50"])
+  expect world.send("repair 2")
+    == "ok locker=2 state=hot door=latched charger=off battery=B2 charge=100 range=80 health=100 temp=50"
+}
+
 test "a repair ends a quarantine, and a rider who's still waiting can have their battery" {
   var world = world_partway(4)
   world.play(["set B4 temp 90", "cancel ann"])
@@ -441,6 +515,13 @@ test "a trade chooses its replacement as a swap does" {
   (km, number) = each((33, 2), (34, 1))
   var world = world_after(["set B2 charge 50"])
   expect world.send("trade ann {km}").starts_with("ok step=trade locker={number} ")
+}
+
+test "the replacement has the least energy, and not the least percent" {
+  var world = TestWorld(8, 6)
+  world.play(["set B2 charge 60", "set B3 health 50", "join a", "join b"])
+  expect world.send("trade a 30").starts_with("ok step=trade locker=3 ")
+  expect world.send("trade b 30").starts_with("ok step=trade locker=2 ")
 }
 
 test "a rider can trade past someone who walked away, and is never offered their battery" {
@@ -545,6 +626,14 @@ test "a ride uses only the replacement, and the owed battery keeps its charge an
 
   world.play(["advance 940"])
   expect world.send("battery B3") == "ok rider=ann battery=B3 charge=25 range=20 health=99 temp=39"
+}
+
+test "two carried batteries each cool from their own last change" {
+  var world = owing_after(["cancel ann", "advance 1000", "ride ann 10", "advance 200"])
+  world.play(["return ann", "open ann 1"])
+  expect world.send("insert ann 1")
+    == "ok step=close locker=1 door=open seconds=60 battery=B1 charge=87 range=70 health=99 temp=27"
+  expect world.send("battery B3") == "ok locker=1 battery=B3 charge=25 range=20 health=99 temp=37"
 }
 
 test "a set changes just the one that it names of a rider's two batteries" {
