@@ -227,7 +227,7 @@ test "the proved journeys start from states that riders really reach" {
   expect can_swap(held.inner, "ann", 66)
 
   owing = owing_after([each("advance 0", "advance 86400"), "jam 1", "set B3 temp 90"])
-  :carrying(_, _, some(debt)) = owing.inner.rider("ann") else panic("she owes a battery")
+  debt = owing.inner.rider("ann").debt() else panic("she owes a battery")
   expect can_hand_back(owing.inner, "ann", debt)
 }
 

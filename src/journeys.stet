@@ -14,7 +14,7 @@ pub fn can_swap(take world: World, name: Name, km: Km) -> Bool {
 
   prove is_free_to_swap(world.cabinet, name)
   world.start_swap(name, km)
-  if world.rider(name) is :carrying(_, _, _) {
+  if world.rider(name) is :carrying(_) {
     hand_in(edit world, name, km, world.cabinet.visited_by(name) else return false)
   }
 
@@ -25,15 +25,15 @@ pub fn can_swap(take world: World, name: Name, km: Km) -> Bool {
   prove offered.visit == Visit { rider: name, step: :collect(km) }
   prove offered.battery is some(pack) and pack.is_fit_for(km) and offered.held_for is none
   collect(edit world, name, km, full)
-  world.rider(name) is :carrying(pack, _, _)
-    and offered.battery == pack
+  world.rider(name) is :carrying(hands)
+    and offered.battery == hands.in_use.battery
     and offered.held_for is none
-    and pack.is_fit_for(km)
+    and hands.in_use.battery.is_fit_for(km)
     and world.cabinet.visited_by(name) is none
 }
 
 fn hand_in(edit world: World, name: Name, km: Km, at: Size) {
-  proved require world.riders.get(name) is some(:carrying(_, _, _))
+  proved require world.riders.get(name) is some(:carrying(_))
   proved require world.cabinet.lockers.get(at)?.visit == Visit { rider: name, step: :deposit(km) }
   proved require world.cabinet.lockers.any(each => each.can_offer(km))
   claim succeeds and world.riders.get(name) is some(:deposited(_))
@@ -55,8 +55,8 @@ fn collect(edit world: World, name: Name, km: Km, at: Size) {
   proved require world.riders.get(name) is some(:deposited(_))
   proved require world.cabinet.lockers.get(at)?.visit == Visit { rider: name, step: :collect(km) }
   claim succeeds and world.cabinet.visited_by(name) is none
-  claim world.riders.get(name) is some(:carrying(pack, _, _))
-    and (old world.cabinet.lockers)[at].battery == pack
+  claim world.riders.get(name) is some(:carrying(hands))
+    and (old world.cabinet.lockers)[at].battery == hands.in_use.battery
 
   world.open(name, at)
   world.remove(name, at)
@@ -76,7 +76,7 @@ pub fn can_take_back(take world: World, name: Name, at: Size) -> Bool {
   ask_for_own(edit world, name, at)
   world.open(name, at)
   world.remove(name, at)
-  world.rider(name) is :carrying(in_hand, _, _) and in_hand.id == returned
+  world.rider(name) is :carrying(hands) and hands.in_use.battery.id == returned
 }
 
 // The cancel has nothing to report, so it can't overflow the reports.
@@ -92,12 +92,12 @@ fn ask_for_own(edit world: World, name: Name, at: Size) {
 // **Trading.** If there's a fit battery, a rider who has their own gets one from stock, even with
 // no locker empty. They then owe their own to that locker, and `can_hand_back` does the rest.
 pub fn can_trade(take world: World, name: Name, km: Km) -> Bool {
-  require world.riders.get(name) is some(:carrying(_, _, none))
+  require world.riders.get(name) is some(:carrying(hands)) and hands.debt is none
   require world.cabinet.visited_by(name) is none
   require world.cabinet.lockers.any(each => each.can_offer(km))
   claim succeeds and result
 
-  :carrying(own, as_of, _) = world.rider(name) else return false
+  own = world.hands_of(name).in_use
   world.start_trade(name, km)
   at = world.cabinet.visited_by(name) else return false
   offered = world.cabinet.lockers[at]
@@ -108,11 +108,11 @@ pub fn can_trade(take world: World, name: Name, km: Km) -> Bool {
   prove world.cabinet.lockers[at].visit == Visit { rider: name, step: :trade(km), is_open: true }
   prove world.cabinet.visited_by(name) == at
   world.remove(name, at)
-  world.rider(name) is :carrying(pack, _, debt)
-    and offered.battery == pack
+  world.rider(name) is :carrying(hands)
+    and offered.battery == hands.in_use.battery
     and offered.held_for is none
-    and pack.is_fit_for(km)
-    and debt == Debt { battery: own, as_of, locker: at }
+    and hands.in_use.battery.is_fit_for(km)
+    and hands.debt == Debt { owed: own, locker: at }
 }
 
 // **Handing back.** Whatever state the cabinet is in, a rider who owes a battery can put it in the
@@ -122,7 +122,7 @@ pub fn can_hand_back(take world: World, name: Name, debt: Debt) -> Bool {
   claim succeeds and result
 
   at = debt.locker
-  kept = world.carried_by(name)
+  kept = world.hands_of(name).in_use
   if world.cabinet.visited_by(name) is none { world.start_return(name) }
 
   // If they were at a locker already, it can only have been this one.
@@ -135,7 +135,6 @@ pub fn can_hand_back(take world: World, name: Name, debt: Debt) -> Bool {
     and visit.step is :hand_back
     and visit.is_open
   world.insert(name, at)
-  world.rider(name) is :carrying(in_hand, _, none)
-    and in_hand == kept
-    and world.cabinet.lockers[at].battery?.id == debt.battery.id
+  world.rider(name) == :carrying(Hands { in_use: kept })
+    and world.cabinet.lockers[at].battery?.id == debt.owed.battery.id
 }

@@ -2,15 +2,13 @@
 import ./battery { Battery, BatteryId }
 import ./locker { Locker, Step }
 import ./reports { Incident }
-import ./rider { Name }
+import ./rider { Hands, Name }
 import ./world { World }
 
 // What the rider should do next, where their battery is, and any that they owe.
 pub fn status(world: World, name: Name) -> Text {
   belongings: Text = match world.rider(name) {
-    :carrying(_, _, none) => battery_fields(world.carried_by(name))
-    :carrying(_, _, some(debt)) =>
-      "{battery_fields(world.carried_by(name))} owes=B{debt.battery.id}"
+    :carrying(hands) => hands_fields(hands, world.now)
     :deposited(at) if world.cabinet.lockers[at].is_quarantined() => "quarantined={at + 1}"
     :deposited(at) => "held={at + 1}"
   }
@@ -61,6 +59,12 @@ fn visit_fields(world: World, name: Name) -> Text {
   visit = visited.visit else panic("that locker has a visit")
   "step={step_name(visit.step)} locker={at + 1} door={door_name(visited)}"
     + " seconds={visit.seconds_left}"
+}
+
+fn hands_fields(hands: Hands, now: Size) -> Text {
+  var fields = battery_fields(hands.in_use.at(now))
+  if hands.debt is some(debt) { fields.add(" owes=B{debt.owed.battery.id}") }
+  fields
 }
 
 fn step_name(step: Step) -> Str {

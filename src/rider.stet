@@ -1,17 +1,35 @@
 // A courier, who is known by name.
-import ./battery { Battery }
+import ./battery { Battery, BatteryId }
 
 pub type Name = Text where is_name(it)
 
 // A rider always has one battery: in their hands, or in the locker that holds it for them.
-// Halfway through a trade they also carry their old one, which they owe.
-pub type Rider =
-  // Time passes without visiting each rider, so this is the battery as it was at that second.
-  | carrying(battery: Battery, as_of: Size, debt: Debt?)
-  | deposited(locker: Size)
+pub type Rider = carrying(Hands) | deposited(locker: Size)
 
-// An owed battery as it was at that second, and the locker that awaits it.
-pub data Debt { battery: Battery, as_of: Size, locker: Size }
+// Halfway through a trade, a rider also carries their old battery, which they owe.
+pub data Hands { in_use: Carried, debt: Debt? = none }
+
+// An owed battery, and the locker that awaits it.
+pub data Debt { owed: Carried, locker: Size }
+
+// Time passes without visiting each rider, so this is the battery as it was at that second.
+pub data Carried { battery: Battery, as_of: Size }
+
+// The battery as it is at a later second.
+pub fn Carried.at(self, now: Size) -> Battery {
+  var pack = @battery
+  pack.rest(now - @as_of)
+  pack
+}
+
+pub fn Rider.debt(self) -> Debt? {
+  if self is :carrying(hands) { hands.debt } else { none }
+}
+
+// The battery with this number, which has to be one of the two.
+pub fn Hands.numbered(self, id: BatteryId) -> edit Carried {
+  if edit @debt is some(debt) and debt.owed.battery.id == id { debt.owed } else { @in_use }
+}
 
 fn is_name(text: Str) -> Bool {
   1 <= text.size <= 64 and text.bytes.all(c => c is 'a'..='z' | 'A'..='Z' | '0'..='9' | '-' | '_')

@@ -13,7 +13,7 @@ import ./locker {
 }
 import ./refusal { Refusal }
 import ./reports { Reports, times_abandoned, times_quarantined }
-import ./rider { Debt, Name, Rider }
+import ./rider { Carried, Debt, Hands, Name, Rider }
 import ./room { Room, most_room }
 
 pub type Seconds = Int where 0 <= it <= 86_400
@@ -39,8 +39,8 @@ pub type World {
   }
   claim every id: Int {
     if @places.get(id) is some(:rider(name)) {
-      @riders.get(name) is some(:carrying(pack, _, debt))
-        and (pack.id == id or debt?.battery.id == id)
+      @riders.get(name) is some(:carrying(hands))
+        and (hands.in_use.battery.id == id or hands.debt?.owed.battery.id == id)
     }
   }
   claim every at in 0..@cabinet.lockers.size {
@@ -49,14 +49,14 @@ pub type World {
     }
   }
   claim every name: Name {
-    if @riders.get(name) is some(:carrying(pack, _, _)) {
-      @places.get(pack.id) is some(:rider(place)) and place == name
+    if @riders.get(name) is some(:carrying(hands)) {
+      @places.get(hands.in_use.battery.id) is some(:rider(place)) and place == name
     }
   }
   claim every name: Name {
-    if @riders.get(name) is some(:carrying(pack, _, some(debt))) {
-      debt.battery.id != pack.id
-        and @places.get(debt.battery.id) is some(:rider(place))
+    if @riders.get(name) is some(:carrying(hands)) and hands.debt is some(debt) {
+      debt.owed.battery.id != hands.in_use.battery.id
+        and @places.get(debt.owed.battery.id) is some(:rider(place))
         and place == name
     }
   }
@@ -73,26 +73,26 @@ pub type World {
   }
   // **Debts.** A locker awaits each battery that's owed, and no other.
   claim every name: Name {
-    if @riders.get(name) is some(:carrying(_, _, some(debt))) {
-      debt.as_of <= @now
+    if @riders.get(name)?.debt() is some(debt) {
+      debt.owed.as_of <= @now
         and debt.locker < @cabinet.lockers.size
         and @cabinet.lockers[debt.locker].awaits
-          == Awaited { rider: name, battery: debt.battery.id }
+          == Awaited { rider: name, battery: debt.owed.battery.id }
     }
   }
   claim every at in 0..@cabinet.lockers.size {
     if @cabinet.lockers[at].awaits is some(awaited) {
-      @riders.get(awaited.rider) is some(:carrying(_, _, some(debt))) and debt.locker == at
+      @riders.get(awaited.rider)?.debt() is some(debt) and debt.locker == at
     }
   }
   // A rider is only let into an empty locker with a battery in their hands.
   claim every each in @cabinet.lockers {
     if each.visit is some(visit) and each.battery is none {
-      @riders.get(visit.rider) is some(:carrying(_, _, _))
+      @riders.get(visit.rider) is some(:carrying(_))
     }
   }
   claim every name: Name {
-    if @riders.get(name) is some(:carrying(_, as_of, _)) { as_of <= @now }
+    if @riders.get(name) is some(:carrying(hands)) { hands.in_use.as_of <= @now }
   }
   claim every method { @battery_count >= old @battery_count }
   claim every method except [remove] {
@@ -181,28 +181,19 @@ pub fn World.place_of(self, id: BatteryId) -> Place {
 pub fn World.battery(self, id: BatteryId) -> Battery {
   match @place_of(id) {
     :locker(at) => @cabinet.lockers[at].battery else panic("a battery is in its place")
-    :rider(name) if @debt_of(name) is some(debt) and debt.battery.id == id =>
-      @rested(debt.battery, debt.as_of)
-    :rider(name) => @carried_by(name)
+    :rider(name) => @hands_of(name).numbered(id).at(@now)
   }
 }
 
-// The battery that the rider rides on, which is never one that they owe.
-pub fn World.carried_by(self, name: Name) -> Battery {
-  :carrying(last_seen, as_of, _) = @rider(name) else fail Refusal.hands_empty
-  @rested(last_seen, as_of)
+fn World.hands_of(self, name: Name) -> Hands {
+  :carrying(hands) = @rider(name) else fail Refusal.hands_empty
+  hands
 }
 
-fn World.debt_of(self, name: Name) -> Debt? {
-  if @riders.get(name) is some(:carrying(_, _, debt)) { debt } else { none }
-}
+fn World.debt_of(self, name: Name) -> Debt? { @riders.get(name)?.debt() }
 
-// Brings a carried battery up to the present.
-fn World.rested(self, last_seen: Battery, as_of: Size) -> Battery {
-  var pack = last_seen
-  pack.rest(@now - as_of)
-  pack
-}
+// Stamps a battery with the time, for a rider to carry from now on.
+fn World.carry(self, pack: Battery) -> Carried { Carried { battery: pack, as_of: @now } }
 
 // ## On the road
 
@@ -214,16 +205,16 @@ pub fn World.join(edit self, name: Name) {
   if @riders.size() >= @max_riders { fail Refusal.too_many_riders }
 
   id = @battery_count + 1
-  @riders.put(name, :carrying(Battery(id), @now, none))
+  @riders.put(name, :carrying(Hands { in_use: @carry(Battery(id)) }))
   @places.put(id, :rider(name))
   @battery_count = id
 }
 
 pub fn World.ride(edit self, name: Name, km: Km) {
-  :carrying(last_seen, as_of, debt) = @rider(name) else fail Refusal.hands_empty
-  var pack = @rested(last_seen, as_of)
+  hands = @hands_of(name)
+  var pack = hands.in_use.at(@now)
   pack.ride(km)
-  @riders.put(name, :carrying(pack, @now, debt))
+  @riders.put(name, :carrying(Hands { ..hands, in_use: @carry(pack) }))
 }
 
 // ## At the cabinet
@@ -271,7 +262,8 @@ pub fn World.start_swap(edit self, name: Name, km: Km) {
 
 pub fn World.start_trade(edit self, name: Name, km: Km) {
   claim succeeds
-    == old (@riders.get(name) is some(:carrying(_, _, none))
+    == old (@riders.get(name) is some(:carrying(hands))
+      and hands.debt is none
       and @cabinet.visited_by(name) is none
       and @cabinet.lockers.any(each => each.can_offer(km)))
 
@@ -293,11 +285,13 @@ pub fn World.open(edit self, name: Name, at: Size) {
 
 // A rider who owes a battery puts that one in, and keeps the other.
 pub fn World.insert(edit self, name: Name, at: Size) {
-  own = @carried_by(name)
-  owed = @debt_of(name).map(debt => @rested(debt.battery, debt.as_of))
-  pack = owed else own
+  hands = @hands_of(name)
+  pack = (hands.debt?.owed else hands.in_use).at(@now)
   @cabinet.insert(name, at, pack)
-  @riders.put(name, if owed is none { :deposited(at) } else { :carrying(own, @now, none) })
+  @riders.put(
+    name,
+    if hands.debt is none { :deposited(at) } else { :carrying(Hands { ..hands, debt: none }) },
+  )
   @places.put(pack.id, :locker(at))
 }
 
@@ -312,25 +306,22 @@ pub fn World.remove(edit self, name: Name, at: Size) {
   }
 
   // A hold ends only when its rider has a battery again.
-  claim if fails {
-    identical(self, old self)
-  } else {
-    @riders.get(name) is some(:carrying(_, _, _))
-  }
+  claim if fails { identical(self, old self) } else { @riders.get(name) is some(:carrying(_)) }
 
   // A rider only ever takes out their own battery, or one that's fit for their trip.
   claim if succeeds {
     before = (old @cabinet.lockers)[at]
-    @riders.get(name) is some(:carrying(pack, _, _))
-      and before.battery == pack
-      and (before.held_for == name
-        or any km: Km { is_for_trip(before, name, km) and pack.is_fit_for(km) })
+    @riders.get(name) is some(:carrying(hands))
+      and before.battery == hands.in_use.battery
+      and (before.held_for == name or any km: Km {
+        is_for_trip(before, name, km) and hands.in_use.battery.is_fit_for(km)
+      })
   }
 
   // One who had a battery already then owes it to this locker, and one who hadn't owes nothing.
   claim if succeeds {
     @debt_of(name) == match (old @riders).get(name) {
-      some(:carrying(battery, as_of, _)) => Debt { battery, as_of, locker: at }
+      some(:carrying(hands)) => Debt { owed: hands.in_use, locker: at }
       else => none
     }
   }
@@ -341,13 +332,13 @@ pub fn World.remove(edit self, name: Name, at: Size) {
       prove deposited_at < @cabinet.lockers.size and @cabinet.lockers[deposited_at].held_for == name
       @cabinet.remove(name, at, deposited_at)
     }
-    :carrying(battery, as_of, _) => {
-      debt = Debt { battery, as_of, locker: at }
-      @cabinet.remove_in_trade(name, at, battery.id)
+    :carrying(hands) => {
+      debt = Debt { owed: hands.in_use, locker: at }
+      @cabinet.remove_in_trade(name, at, hands.in_use.battery.id)
     }
   }
 
-  replace_row(edit @riders, name, :carrying(pack, @now, debt))
+  replace_row(edit @riders, name, :carrying(Hands { in_use: @carry(pack), debt }))
   replace_row(edit @places, pack.id, :rider(name))
 }
 
@@ -500,16 +491,11 @@ pub fn World.set_battery(edit self, id: BatteryId, condition: Condition) {
 
   match @place_of(id) {
     :locker(at) => @reports.add(@now, @cabinet.set_battery(at, condition))
-    :rider(name) if @debt_of(name) is some(debt) and debt.battery.id == id => {
-      var pack = @rested(debt.battery, debt.as_of)
-      pack.set(condition)
-      changed = Debt { ..debt, battery: pack, as_of: @now }
-      @riders.put(name, :carrying(@carried_by(name), @now, changed))
-    }
     :rider(name) => {
-      var pack = @carried_by(name)
+      var hands = @hands_of(name), pack = hands.numbered(id).at(@now)
       pack.set(condition)
-      @riders.put(name, :carrying(pack, @now, @debt_of(name)))
+      hands.numbered(id) = @carry(pack)
+      @riders.put(name, :carrying(hands))
     }
   }
 }
@@ -531,7 +517,7 @@ pub fn World.tamper(edit self, at: Size, tampering: Tampering) {
   prove if @cabinet.lockers.get(at) is some(each)
       and each.battery is none
       and each.visit is some(visit) {
-    @riders.get(visit.rider) is some(:carrying(_, _, _))
+    @riders.get(visit.rider) is some(:carrying(_))
   }
 
   @reports.add(@now, @cabinet.tamper(at, tampering))
@@ -635,8 +621,9 @@ pub spec fn is_damaged(world: World, id: Int) -> Bool {
   match place {
     :locker(at) => world.cabinet.lockers.get(at)?.battery is some(pack) and pack.damage is not none
     :rider(name) => match world.riders.get(name) {
-      some(:carrying(_, _, some(debt))) if debt.battery.id == id => debt.battery.damage is not none
-      some(:carrying(pack, _, _)) => pack.damage is not none
+      some(:carrying(hands)) if hands.debt?.owed.battery is some(owed) and owed.id == id =>
+        owed.damage is not none
+      some(:carrying(hands)) => hands.in_use.battery.damage is not none
       else => false
     }
   }
