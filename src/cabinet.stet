@@ -250,15 +250,13 @@ pub fn Cabinet.close(edit self, name: Name, at: Size) -> List<Incident> {
 
   @check_exists(at)
   visit = @lockers[at].close(name)
-  var incidents = @quarantine_report(at)
   match visit.step {
-    :deposit(km) if @lockers[at].battery is not none => incidents += @offer_or_give_back(name, km)
+    :deposit(km) if @lockers[at].battery is not none =>
+      @end_of_visit_reports(at, abandonment: none) + @offer_or_give_back(name, km)
     :deposit(_) | :collect(_) | :take_back | :trade(_) | :hand_back =>
-      incidents.push(@abandoned(at, visit, :closed_early))
-    :close => {}
+      @end_of_visit_reports(at, @abandonment(at, visit, :closed_early))
+    :close => @end_of_visit_reports(at, abandonment: none)
   }
-
-  incidents + @unreturned_report(at)
 }
 
 // ## Restocking
@@ -281,7 +279,7 @@ pub fn Cabinet.cancel(edit self, name: Name) -> List<Incident> {
 
   visited = @visited_by(name)
   @give_back(name)
-  if visited is some(at) { @quarantine_report(at) + @unreturned_report(at) } else { [] }
+  if visited is some(at) { @end_of_visit_reports(at, abandonment: none) } else { [] }
 }
 
 fn Cabinet.give_back(edit self, name: Name) {
@@ -348,9 +346,8 @@ pub fn Cabinet.tick(edit self) -> List<Incident> {
     invariant every other in at..@lockers.size { @lockers[other] == (old @lockers)[other] }
 
     visit = @lockers[at].tick() else continue
-    incidents += @quarantine_report(at)
-    incidents.push(@abandoned(at, visit, if visit.is_open { :left_open } else { :never_opened }))
-    incidents += @unreturned_report(at)
+    how: How = if visit.is_open { :left_open } else { :never_opened }
+    incidents += @end_of_visit_reports(at, @abandonment(at, visit, how))
   }
 
   incidents
@@ -441,7 +438,20 @@ fn Cabinet.reroute(edit self, visit: Visit) -> List<Incident> {
 
 // ## Reporting
 
-// Call this after a visit ends, since that may have locked a damaged battery in.
+// What to report when a `close`, a `cancel` or the clock has ended the visit at this locker. The
+// order is a rule: first a damaged battery that the door has locked in, then the abandonment, and
+// last a battery that the rider left with and still owes.
+fn Cabinet.end_of_visit_reports(self, at: Size, abandonment: Abandonment?) -> List<Incident> {
+  var incidents = @quarantine_report(at)
+  if abandonment is some(left) { incidents.push(:abandoned(left)) }
+  if @lockers[at].awaits is some(awaited) {
+    incidents.push(:unreturned(awaited.rider, at, awaited.battery))
+  }
+
+  incidents
+}
+
+// A quarantine is reported once, so this is only for a locker that wasn't in one a moment ago.
 fn Cabinet.quarantine_report(self, at: Size) -> List<Incident> {
   if @lockers[at].is_quarantined()
       and @lockers[at].battery is some(pack)
@@ -452,15 +462,9 @@ fn Cabinet.quarantine_report(self, at: Size) -> List<Incident> {
   []
 }
 
-// Call this after a visit ends, since its rider may have left with both batteries.
-fn Cabinet.unreturned_report(self, at: Size) -> List<Incident> {
-  awaited = @lockers[at].awaits else return []
-  [:unreturned(awaited.rider, at, awaited.battery)]
-}
-
-fn Cabinet.abandoned(self, at: Size, visit: Visit, how: How) -> Incident {
+fn Cabinet.abandonment(self, at: Size, visit: Visit, how: How) -> Abandonment {
   Visit { rider, step, .. } = visit
-  :abandoned(Abandonment { rider, locker: at, step, how, held: @holding_for(rider) })
+  Abandonment { rider, locker: at, step, how, held: @holding_for(rider) }
 }
 
 // ## Terms for the claims
