@@ -134,12 +134,24 @@ fn Cabinet.check_may_start(self, name: Name) {
   if @awaiting(name) is not none { fail Refusal.owes_battery }
 }
 
-// A rider whose battery is here already goes straight to a replacement, even if they were about to
-// take it back. Nothing is reserved for any other rider until they've handed theirs in.
+// A swap starts in one of three ways, and the claims and the code take them in the same order.
 pub fn Cabinet.start_swap(edit self, name: Name, km: Km) {
-  claim if succeeds {
-    step: Step = if (old self).holding_for(name) is none { :deposit(km) } else { :collect(km) }
-    any each in @lockers { each.visit == Visit { rider: name, step } }
+  // **Second thoughts.** Only a rider who was about to take their battery back has a visit ended.
+  claim every at, before in old @lockers {
+    if before.visit is not none {
+      @lockers[at].visit
+        == if succeeds and before.is_unopened_take_back(name) { none } else { before.visit }
+    }
+  }
+
+  // **Resuming.** Any rider whose battery is held, that one included, goes straight to collect.
+  claim if succeeds and (old self).holding_for(name) is not none {
+    any each in @lockers { each.visit == Visit { rider: name, step: :collect(km) } }
+  }
+
+  // **A new swap.** The rider goes to deposit, and no replacement is reserved for them yet.
+  claim if succeeds and (old self).holding_for(name) is none {
+    any each in @lockers { each.visit == Visit { rider: name, step: :deposit(km) } }
   }
 
   claim if (old self).holding_for(name) is none {
@@ -148,17 +160,17 @@ pub fn Cabinet.start_swap(edit self, name: Name, km: Km) {
     }
   }
 
-  claim every at, before in old @lockers {
-    if before.visit is not none {
-      @lockers[at].visit
-        == if succeeds and before.is_unopened_take_back(name) { none } else { before.visit }
-    }
+  if @lockers.find_where(each => each.is_unopened_take_back(name)) is some(own) {
+    // This needs no `check_may_start`. The rider's only visit is the one that ends here, and
+    // nobody owes a battery while another is held for them.
+    prove @visited_by(name) == own and @awaiting(name) is none
+    replacement = @replacement(km) else fail Refusal.no_replacement
+    @lockers[own].latch_again(name)
+    return @lockers[replacement].offer(name, km)
   }
 
-  giving_back = @lockers.find_where(each => each.is_unopened_take_back(name))
-  if giving_back is none { @check_may_start(name) }
+  @check_may_start(name)
   replacement = @replacement(km) else fail Refusal.no_replacement
-  if giving_back is some(at) { @lockers[at].latch_again(name) }
   if @holding_for(name) is not none { return @lockers[replacement].offer(name, km) }
 
   vacancy = @vacancy() else fail Refusal.no_empty_locker
