@@ -285,6 +285,7 @@ pub fn Cabinet.stock(edit self, at: Size, pack: Battery) {
 pub fn Cabinet.cancel(edit self, name: Name) -> List<Incident> {
   claim reports_quarantines(old self, self, result)
   claim has_no_abandonment(result)
+  claim every at, before in old @lockers { @lockers[at] == given_back(before, name) }
   claim result.is_empty() or any each in old @lockers {
     each.is_visited_by(name) and (each.battery?.damage is not none or each.awaits is not none)
   }
@@ -327,12 +328,6 @@ pub fn Cabinet.tick(edit self) -> List<Incident> {
   claim reports_quarantines(old self, self, result)
   claim reports_departures(old self, self, result)
   claim every at, before in old @lockers { @lockers[at].visit == visit_after(before, 1) }
-
-  claim every at, each in @lockers {
-    if each.visit is some(visit) {
-      (old @lockers)[at].visit?.seconds_left == visit.seconds_left + 1
-    }
-  }
 
   claim every at, before in old @lockers {
     if is_safe_to_charge(before) { is_safe_to_charge(@lockers[at]) }
@@ -454,6 +449,9 @@ fn Cabinet.reroute(edit self, visit: Visit) -> List<Incident> {
 // order is a rule: first a damaged battery that the door has locked in, then the abandonment, and
 // last a battery that the rider left with and still owes.
 fn Cabinet.end_of_visit_reports(self, at: Size, abandonment: Abandonment?) -> List<Incident> {
+  proved require at < @lockers.size
+  claim never panics
+
   var incidents = @quarantine_report(at)
   if abandonment is some(left) { incidents.push(:abandoned(left)) }
   if @lockers[at].awaits is some(awaited) {

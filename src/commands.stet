@@ -134,6 +134,7 @@ pub fn run(edit world: World, request: Request) -> Text {
     }
     :tamper(at, tampering) => {
       world.tamper(at, tampering)
+      prove at < world.cabinet.lockers.size
       "ok {replies.locker_line(world, at)}"
     }
   }

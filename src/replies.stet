@@ -62,6 +62,8 @@ fn visit_fields(world: World, name: Name) -> Text {
 }
 
 fn hands_fields(hands: Hands, now: Size) -> Text {
+  proved require hands.in_use.as_of <= now
+
   var fields = battery_fields(hands.in_use.at(now))
   if hands.debt is some(debt) { fields.add(" owes=B{debt.owed.battery.id}") }
   fields

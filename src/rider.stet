@@ -15,8 +15,12 @@ pub data Debt { owed: Carried, locker: Size }
 // Time passes without visiting each rider, so this is the battery as it was at that second.
 pub data Carried { battery: Battery, as_of: Size }
 
+pub fn Carried.new(battery: Battery, as_of: Size) -> Carried { Carried { battery, as_of } }
+
 // The battery as it is at a later second.
 pub fn Carried.at(self, now: Size) -> Battery {
+  proved require @as_of <= now
+
   var pack = @battery
   pack.rest(now - @as_of)
   pack

@@ -192,9 +192,6 @@ fn World.hands_of(self, name: Name) -> Hands {
 
 fn World.debt_of(self, name: Name) -> Debt? { @riders.get(name)?.debt() }
 
-// Stamps a battery with the time, for a rider to carry from now on.
-fn World.carry(self, pack: Battery) -> Carried { Carried { battery: pack, as_of: @now } }
-
 // ## On the road
 
 // Adds a rider, who brings a new battery.
@@ -205,7 +202,7 @@ pub fn World.join(edit self, name: Name) {
   if @riders.size() >= @max_riders { fail Refusal.too_many_riders }
 
   id = @battery_count + 1
-  @riders.put(name, :carrying(Hands { in_use: @carry(Battery(id)) }))
+  @riders.put(name, :carrying(Hands { in_use: Carried(Battery(id), @now) }))
   @places.put(id, :rider(name))
   @battery_count = id
 }
@@ -214,7 +211,7 @@ pub fn World.ride(edit self, name: Name, km: Km) {
   hands = @hands_of(name)
   var pack = hands.in_use.at(@now)
   pack.ride(km)
-  @riders.put(name, :carrying(Hands { ..hands, in_use: @carry(pack) }))
+  @riders.put(name, :carrying(Hands { ..hands, in_use: Carried(pack, @now) }))
 }
 
 // ## At the cabinet
@@ -312,10 +309,10 @@ pub fn World.remove(edit self, name: Name, at: Size) {
   claim if succeeds {
     before = (old @cabinet.lockers)[at]
     @riders.get(name) is some(:carrying(hands))
-      and before.battery == hands.in_use.battery
-      and (before.held_for == name or any km: Km {
-        is_for_trip(before, name, km) and hands.in_use.battery.is_fit_for(km)
-      })
+      and before.battery is some(pack)
+      and hands.in_use.battery == pack
+      and (before.held_for == name
+        or any km: Km { is_for_trip(before, name, km) and pack.is_fit_for(km) })
   }
 
   // One who had a battery already then owes it to this locker, and one who hadn't owes nothing.
@@ -338,7 +335,7 @@ pub fn World.remove(edit self, name: Name, at: Size) {
     }
   }
 
-  replace_row(edit @riders, name, :carrying(Hands { in_use: @carry(pack), debt }))
+  replace_row(edit @riders, name, :carrying(Hands { in_use: Carried(pack, @now), debt }))
   replace_row(edit @places, pack.id, :rider(name))
 }
 
@@ -494,7 +491,7 @@ pub fn World.set_battery(edit self, id: BatteryId, condition: Condition) {
     :rider(name) => {
       var hands = @hands_of(name), pack = hands.numbered(id).at(@now)
       pack.set(condition)
-      hands.numbered(id) = @carry(pack)
+      hands.numbered(id) = Carried(pack, @now)
       @riders.put(name, :carrying(hands))
     }
   }
