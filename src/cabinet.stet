@@ -1,7 +1,7 @@
 // The cabinet's controller, which decides what locker each rider is sent to next.
 import ./battery { Battery, BatteryId, Condition, Km }
 import ./locker {
-  Locker, Step, Tampering, Visit, given_back, has_same_custody, is_for_trip, is_safe_to_charge,
+  Locker, Step, Intervention, Visit, given_back, has_same_custody, is_for_trip, is_safe_to_charge,
   is_unfinished, visit_after, keeps_quarantine,
 }
 import ./refusal { Refusal }
@@ -45,19 +45,26 @@ pub type Cabinet { pub readonly lockers: List<Locker> }
   claim every method except [insert, remove, remove_in_trade, stock] {
     every at in 0..@lockers.size { has_same_custody((old @lockers)[at], @lockers[at]) }
   }
-  claim every method except [set_battery, tamper] {
+  claim every method except [set_battery, intervene] {
     every at, before in old @lockers { keeps_quarantine(before, @lockers[at]) }
   }
-  // A swap keeps its rider and its trip from one locker to the next.
+  // A swap or a trade keeps its rider and its trip from one locker to the next.
   claim every method except [start_swap, start_trade, offer_or_give_back, reroute] {
     every name: Name {
       every km: Km {
-        if is_swapping(self, name, km) { is_swapping(old self, name, km) }
+        if is_exchanging(self, name, km) { is_exchanging(old self, name, km) }
       }
     }
   }
   // Only a new swap, a return or a jam sends a rider to an empty locker.
-  claim every method except [start_swap, start_return, remove, remove_in_trade, reroute, tamper] {
+  claim every method except [
+    start_swap,
+    start_return,
+    remove,
+    remove_in_trade,
+    reroute,
+    intervene,
+  ] {
     every at, now in @lockers {
       if now.visit is some(visit) and now.battery is none {
         (old @lockers)[at].is_visited_by(visit.rider)
@@ -237,7 +244,7 @@ pub fn Cabinet.close(edit self, name: Name, at: Size) -> List<Incident> {
     if is_unfinished((old @lockers)[at]) {
       reports_departures(old self, self, result)
     } else {
-      has_no_abandonment(result)
+      reports_no_abandonment(result)
     }
   }
 
@@ -265,7 +272,7 @@ pub fn Cabinet.close(edit self, name: Name, at: Size) -> List<Incident> {
   match visit.step {
     :deposit(km) if @lockers[at].battery is not none =>
       @end_of_visit_reports(at, abandonment: none) + @offer_or_give_back(name, km)
-    :deposit(_) | :collect(_) | :take_back | :trade(_) | :hand_back =>
+    :deposit(_) | :collect(_) | :take_back | :trade(_) | :return_owed =>
       @end_of_visit_reports(at, @abandonment(at, visit, :closed_early))
     :close => @end_of_visit_reports(at, abandonment: none)
   }
@@ -284,7 +291,7 @@ pub fn Cabinet.stock(edit self, at: Size, pack: Battery) {
 // Ends whatever the rider was doing, and lets them take back the battery that they handed in.
 pub fn Cabinet.cancel(edit self, name: Name) -> List<Incident> {
   claim reports_quarantines(old self, self, result)
-  claim has_no_abandonment(result)
+  claim reports_no_abandonment(result)
   claim every at, before in old @lockers { @lockers[at] == given_back(before, name) }
   claim result.is_empty() or any each in old @lockers {
     each.is_visited_by(name) and (each.battery?.damage is not none or each.awaits is not none)
@@ -310,7 +317,7 @@ fn Cabinet.give_back(edit self, name: Name) {
 fn Cabinet.offer_or_give_back(edit self, name: Name, km: Km) -> List<Incident> {
   proved require @visited_by(name) is none and @awaiting(name) is none
   claim reports_quarantines(old self, self, result)
-  claim has_no_abandonment(result)
+  claim reports_no_abandonment(result)
   claim keeps_other_visits(old self, self, none)
   claim goes_on_or_fails(Visit { rider: name, step: :collect(km) }, self, result)
 
@@ -364,7 +371,7 @@ pub fn Cabinet.set_battery(edit self, at: Size, condition: Condition) -> List<In
   proved require @lockers.get(at)?.battery is not none
   claim never panics
   claim reports_quarantines(old self, self, result)
-  claim has_no_abandonment(result)
+  claim reports_no_abandonment(result)
   claim keeps_other_visits(old self, self, at)
   claim if (old @lockers)[at].visit is some(visit) { (@lockers[at].visit else visit) == visit }
   claim if (old @lockers)[at].visit is some(visit) { goes_on_or_fails(visit, self, result) }
@@ -376,12 +383,12 @@ pub fn Cabinet.set_battery(edit self, at: Size, condition: Condition) -> List<In
   incidents
 }
 
-pub fn Cabinet.tamper(edit self, at: Size, tampering: Tampering) -> List<Incident> {
+pub fn Cabinet.intervene(edit self, at: Size, intervention: Intervention) -> List<Incident> {
   claim if succeeds {
-    reports_quarantines(old self, self, result) and has_no_abandonment(result)
+    reports_quarantines(old self, self, result) and reports_no_abandonment(result)
   }
 
-  claim keeps_other_visits(old self, self, if tampering is :jam { at } else { none })
+  claim keeps_other_visits(old self, self, if intervention is :jam { at } else { none })
   claim if (old @lockers).get(at)?.visit is some(visit) { (@lockers[at].visit else visit) == visit }
   claim if succeeds and (old @lockers)[at].visit is some(visit) {
     goes_on_or_fails(visit, self, result)
@@ -397,7 +404,7 @@ pub fn Cabinet.tamper(edit self, at: Size, tampering: Tampering) -> List<Inciden
   }
 
   @check_exists(at)
-  ended = @lockers[at].tamper(tampering) else return []
+  ended = @lockers[at].intervene(intervention) else return []
 
   // Only a jam ends a visit, so the rider can't be sent back here.
   prove @lockers[at].is_jammed and @lockers[at].held_for is none and @lockers[at].visit is none
@@ -409,7 +416,7 @@ fn Cabinet.reroute(edit self, visit: Visit) -> List<Incident> {
   proved require @visited_by(visit.rider) is none and @awaiting(visit.rider) is none
   proved require if visit.step is :trade(_) { @holding_for(visit.rider) is none }
   claim reports_quarantines(old self, self, result)
-  claim has_no_abandonment(result)
+  claim reports_no_abandonment(result)
   claim keeps_other_visits(old self, self, none)
   claim goes_on_or_fails(visit, self, result)
 
@@ -439,7 +446,7 @@ fn Cabinet.reroute(edit self, visit: Visit) -> List<Incident> {
       @lockers[replacement].offer_trade(visit.rider, km)
       []
     }
-    :take_back | :hand_back | :close => []
+    :take_back | :return_owed | :close => []
   }
 }
 
@@ -538,16 +545,16 @@ spec fn reports_quarantines(before: Cabinet, after: Cabinet, incidents: [Inciden
 pub spec fn goes_on_or_fails(visit: Visit, after: Cabinet, incidents: [Incident]) -> Bool {
   has_failed = incidents.last() == :failed(visit.rider)
   match visit.step {
-    :deposit(km) => is_swapping(after, visit.rider, km)
+    :deposit(km) => is_exchanging(after, visit.rider, km)
       or (has_failed and after.lockers.all(each => not each.is_vacant()))
-    :collect(km) => is_swapping(after, visit.rider, km)
+    :collect(km) => is_exchanging(after, visit.rider, km)
       or (has_failed
         and after.lockers.all(each => not each.can_offer(km))
         and is_giving_back(after, visit.rider))
     :trade(km) => (any each in after.lockers { each.visit == visit })
       or is_offering_trade(after, visit.rider, km)
       or (has_failed and after.lockers.all(each => not each.can_offer(km)))
-    :take_back | :hand_back | :close => true
+    :take_back | :return_owed | :close => true
   }
 }
 
@@ -588,13 +595,13 @@ spec fn reports_departures(before: Cabinet, after: Cabinet, incidents: [Incident
   }
 }
 
-spec fn has_no_abandonment(incidents: [Incident]) -> Bool {
+spec fn reports_no_abandonment(incidents: [Incident]) -> Bool {
   every at: Int {
     every name: Name { times_abandoned(incidents, at, name) == 0 }
   }
 }
 
-// Whether this rider is waiting to hand in, collect or trade a battery, for a trip of this length.
-pub spec fn is_swapping(cabinet: Cabinet, name: Name, km: Km) -> Bool {
+// Whether this rider is waiting to deposit, collect or trade a battery, for a trip of this length.
+pub spec fn is_exchanging(cabinet: Cabinet, name: Name, km: Km) -> Bool {
   any each in cabinet.lockers { is_for_trip(each, name, km) }
 }

@@ -1,7 +1,7 @@
 // Carries out a request on the world. Nothing here waits.
 import shared_state
 import ./battery { Km, is_damaging }
-import ./cabinet { is_swapping }
+import ./cabinet { is_exchanging }
 import ./locker { Visit, visit_after }
 import ./protocol { Action, Request }
 import ./replies
@@ -29,16 +29,16 @@ pub fn run(edit world: World, request: Request) -> Text {
   claim every name: Name {
     every km: Km {
       if succeeds and request is :act(asker, :swap(asked) | :trade(asked)) and asker == name {
-        is_swapping(world.cabinet, name, km) == (km == asked)
-      } else if is_swapping(world.cabinet, name, km) {
-        is_swapping(old world.cabinet, name, km)
+        is_exchanging(world.cabinet, name, km) == (km == asked)
+      } else if is_exchanging(world.cabinet, name, km) {
+        is_exchanging(old world.cabinet, name, km)
       }
     }
   }
 
   // **Quarantine.** Only a repair of that locker ends it, and only `set` changes the charge.
   claim every at, before in old world.cabinet.lockers {
-    if before.is_quarantined() and request != :tamper(at, :repair) {
+    if before.is_quarantined() and request != :intervene(at, :repair) {
       after = world.cabinet.lockers[at]
       after.is_quarantined()
         and after.battery?.id == before.battery?.id
@@ -50,7 +50,7 @@ pub fn run(edit world: World, request: Request) -> Text {
   // A battery stays damaged, wherever it goes, until the locker that it's in is repaired.
   claim every id: Int {
     if is_damaged(old world, id) and not is_damaged(world, id) {
-      request is :tamper(at, :repair) and world.cabinet.lockers.get(at)?.battery?.id == id
+      request is :intervene(at, :repair) and world.cabinet.lockers.get(at)?.battery?.id == id
     }
   }
 
@@ -105,7 +105,7 @@ pub fn run(edit world: World, request: Request) -> Text {
         :act(name, action) if name == visit.rider => is_own_doing(visit, action, after)
         :advance(seconds) => after == visit_after(before, seconds)
         :set(id, _) if before.battery?.id == id => after == visit or after is none
-        :tamper(locker, :jam) if locker == at => after == visit or after is none
+        :intervene(locker, :jam) if locker == at => after == visit or after is none
         else => after == visit
       }
     }
@@ -132,8 +132,8 @@ pub fn run(edit world: World, request: Request) -> Text {
       world.set_battery(id, condition)
       replies.battery(world, id)
     }
-    :tamper(at, tampering) => {
-      world.tamper(at, tampering)
+    :intervene(at, intervention) => {
+      world.intervene(at, intervention)
       prove at < world.cabinet.lockers.size
       "ok {replies.locker_line(world, at)}"
     }
@@ -143,8 +143,8 @@ pub fn run(edit world: World, request: Request) -> Text {
 spec fn is_own_doing(before: Visit, action: Action, after: Visit?) -> Bool {
   wants_replacement = action is :swap(_) and before.step is :take_back and not before.is_open
   visit = after else return action is :cancel | :close(_) or wants_replacement
-  is_giving_back = visit.step is :take_back and action is :cancel | :close(_)
-  visit.rider == before.rider and (visit.seconds_left == before.seconds_left or is_giving_back)
+  starts_take_back = visit.step is :take_back and action is :cancel | :close(_)
+  visit.rider == before.rider and (visit.seconds_left == before.seconds_left or starts_take_back)
 }
 
 fn act(edit world: World, name: Name, action: Action) {
@@ -161,7 +161,7 @@ fn act(edit world: World, name: Name, action: Action) {
     :ride(km) => world.ride(name, km)
     :swap(km) => world.start_swap(name, km)
     :trade(km) => world.start_trade(name, km)
-    :hand_back => world.start_return(name)
+    :return_owed => world.start_return(name)
     :open(at) => world.open(name, at)
     :insert(at) => world.insert(name, at)
     :remove(at) => world.remove(name, at)

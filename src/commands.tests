@@ -3,7 +3,7 @@ import ./fixtures {
   TestWorld, cooler, fresh, full, full_cabinet_after, owing_after, spent, stocked,
   taking_back_after, world_after, world_partway,
 }
-import ./world { can_hand_back, can_swap, can_take_back, can_trade }
+import ./world { can_return, can_swap, can_take_back, can_trade }
 
 // ## On the road
 
@@ -171,7 +171,7 @@ test "a rider who cancels at any step ends up with one battery, and the doors al
   expect world.send("lockers").count("door=latched") == 5
 }
 
-test "when another rider gets the last replacement, the returned battery is given back" {
+test "when another rider gets the last replacement, the deposit is given back" {
   var world = TestWorld(3, 1)
   world.play(["join ann", "join bo", "swap ann 5", "swap bo 5"])
   expect world.at_locker("insert", "bo", 3).starts_with("ok step=collect locker=1 ")
@@ -228,12 +228,12 @@ test "the proved journeys start from states that riders really reach" {
 
   owing = owing_after([each("advance 0", "advance 86400"), "jam 1", "set B3 temp 90"])
   debt = owing.inner.rider("ann").debt() else panic("she owes a battery")
-  expect can_hand_back(owing.inner, "ann", debt)
+  expect can_return(owing.inner, "ann", debt)
 }
 
 // ## Time
 
-test "a hot return cools before it's charged or offered" {
+test "a hot deposit cools before it's charged or offered" {
   var world = TestWorld(2, 1)
   world.play(["join ann", "join bo", "ride ann 60", "swap ann 5"])
   _ = world.at_locker("insert", "ann", 2)
@@ -340,7 +340,7 @@ test "a worn battery warms faster on a ride" {
   expect world.send("ride bo 20").ends_with(" temp=33")
 }
 
-test "a damaged return is quarantined and never charged, and its rider still gets a replacement" {
+test "a damaged deposit is quarantined and never charged, and its rider still gets a replacement" {
   var world = world_after(["ride ann 40", "set B4 damage swollen", "swap ann 5"])
   expect world.at_locker("insert", "ann", 4)
     == "ok step=collect locker=1 door=unlatched seconds=60 quarantined=4"
@@ -351,7 +351,7 @@ test "a damaged return is quarantined and never charged, and its rider still get
     .starts_with("locker=4 state=quarantined door=latched charger=off battery=B4 charge=50 ")
 }
 
-test "a damaged return is reported once and not given back, however its door comes to shut" {
+test "a damaged deposit is reported once and not given back, however its door comes to shut" {
   var world = world_partway(3)
   world.play(["set B4 damage wet", each("close ann 4", "cancel ann", "advance 60")])
   expect world.send("cancel ann") == "ok step=none quarantined=4"
@@ -643,7 +643,7 @@ test "a set changes just the one that it names of a rider's two batteries" {
   expect world.send("battery B3") == "ok rider=ann battery=B3 charge=50 range=39 health=99 temp=34"
 }
 
-test "a rider may ride in the middle of a trade, and what they hand back is anyone's" {
+test "a rider may ride in the middle of a trade, and what they return is anyone's" {
   var world = world_after(["trade ann 5", "open ann 1", "ride ann 8", "remove ann 1"])
   world.play(["ride ann 16", "insert ann 1"])
   expect world.send("cancel ann").starts_with("ok step=none battery=B1 charge=80 ")
@@ -691,7 +691,7 @@ test "a cancel doesn't end a debt, and reports it once" {
     == "ok count=1\nreport=1 time=0 kind=unreturned rider=ann locker=1 battery=B3"
 }
 
-// ## Coming back
+// ## Returning an owed battery
 
 test "a return is refused to a rider who's at a locker, and then to one who owes nothing" {
   var world = full_cabinet_after([])
@@ -778,7 +778,7 @@ test "a restock passes over a rider's door, and its battery can finish their swa
   expect world.send("close ann 2") == "ok step=collect locker=3 door=unlatched seconds=60 held=2"
 }
 
-test "a restock passes over a locker that awaits a battery, so its rider can hand that back" {
+test "a restock passes over a locker that awaits a battery, so its rider can return that" {
   var world = world_after(["trade ann 5", "open ann 1", "remove ann 1"])
   world.play([each("close ann 1", "cancel ann", "advance 60"), each("lockers", "repair 1")])
   expect world.send("restock 3").lines() == ["ok count=2", stocked(4, "B6"), stocked(5, "B7")]

@@ -15,7 +15,7 @@ pub fn can_swap(take world: World, name: Name, km: Km) -> Bool {
   prove is_free_to_swap(world.cabinet, name)
   world.start_swap(name, km)
   if world.rider(name) is :carrying(_) {
-    hand_in(edit world, name, km, world.cabinet.visited_by(name) else return false)
+    deposit(edit world, name, km, world.cabinet.visited_by(name) else return false)
   }
 
   full = world.cabinet.visited_by(name) else return false
@@ -32,7 +32,7 @@ pub fn can_swap(take world: World, name: Name, km: Km) -> Bool {
     and world.cabinet.visited_by(name) is none
 }
 
-fn hand_in(edit world: World, name: Name, km: Km, at: Size) {
+fn deposit(edit world: World, name: Name, km: Km, at: Size) {
   proved require world.riders.get(name) is some(:carrying(_))
   proved require world.cabinet.lockers.get(at)?.visit == Visit { rider: name, step: :deposit(km) }
   proved require world.cabinet.lockers.any(each => each.can_offer(km))
@@ -72,11 +72,11 @@ pub fn can_take_back(take world: World, name: Name, at: Size) -> Bool {
   claim succeeds and result
   claim never panics
 
-  returned = world.cabinet.lockers[at].battery?.id
+  deposited = world.cabinet.lockers[at].battery?.id
   ask_for_own(edit world, name, at)
   world.open(name, at)
   world.remove(name, at)
-  world.rider(name) is :carrying(hands) and hands.in_use.battery.id == returned
+  world.rider(name) is :carrying(hands) and hands.in_use.battery.id == deposited
 }
 
 // The cancel has nothing to report, so it can't overflow the reports.
@@ -90,7 +90,7 @@ fn ask_for_own(edit world: World, name: Name, at: Size) {
 }
 
 // **Trading.** If there's a fit battery, a rider who has their own gets one from stock, even with
-// no locker empty. They then owe their own to that locker, and `can_hand_back` does the rest.
+// no locker empty. They then owe their own to that locker, and `can_return` does the rest.
 pub fn can_trade(take world: World, name: Name, km: Km) -> Bool {
   require world.riders.get(name) is some(:carrying(hands)) and hands.debt is none
   require world.cabinet.visited_by(name) is none
@@ -115,9 +115,9 @@ pub fn can_trade(take world: World, name: Name, km: Km) -> Bool {
     and hands.debt == Debt { owed: own, locker: at }
 }
 
-// **Handing back.** Whatever state the cabinet is in, a rider who owes a battery can put it in the
+// **Returning.** Whatever state the cabinet is in, a rider who owes a battery can put it in the
 // locker that awaits it, and keep the other.
-pub fn can_hand_back(take world: World, name: Name, debt: Debt) -> Bool {
+pub fn can_return(take world: World, name: Name, debt: Debt) -> Bool {
   require world.debt_of(name) == debt
   claim succeeds and result
 
@@ -128,11 +128,11 @@ pub fn can_hand_back(take world: World, name: Name, debt: Debt) -> Bool {
   // If they were at a locker already, it can only have been this one.
   prove world.cabinet.lockers[at].visit is some(visit)
     and visit.rider == name
-    and visit.step is :hand_back
+    and visit.step is :return_owed
   if world.cabinet.lockers[at].visit?.is_open == false { world.open(name, at) }
   prove world.cabinet.lockers[at].visit is some(visit)
     and visit.rider == name
-    and visit.step is :hand_back
+    and visit.step is :return_owed
     and visit.is_open
   world.insert(name, at)
   world.rider(name) == :carrying(Hands { in_use: kept })

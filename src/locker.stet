@@ -9,9 +9,9 @@ const seconds_per_visit = 60
 pub type Step =
   | deposit(Km)  // Put the spent battery in.
   | collect(Km)  // Take the replacement out.
-  | take_back    // Take their own battery out again.
+  | take_back    // Take their own deposit out again.
   | trade(Km)    // Take the replacement out, while they still have their own.
-  | hand_back    // Put in the battery that they owe. Replies call this step `return`.
+  | return_owed  // Put in the battery that they owe.
   | close        // They have their battery, and only the door is left.
 
 // The latch is released, for this rider alone.
@@ -27,12 +27,12 @@ type SecondsLeft = Int where 1 <= it <= seconds_per_visit
 // The battery that a rider owes, since they took a locker's in a trade.
 pub data Awaited { rider: Name, battery: BatteryId }
 
-// What a test can do to a locker.
-pub type Tampering = jam | break_charger | repair
+// What a test can do to a locker, to break it or to mend it.
+pub type Intervention = jam | break_charger | repair
 
 pub type Locker {
   pub readonly battery: Battery?,
-  pub readonly held_for: Name? = none,  // Who returned the battery, until they have another.
+  pub readonly held_for: Name? = none,  // Who deposited the battery, until they have another.
   pub readonly awaits: Awaited? = none,
   pub readonly visit: Visit? = none,  // With no visit, the door is closed and latched.
   pub readonly is_jammed: Bool = false,
@@ -45,7 +45,7 @@ pub type Locker {
     has_same_custody(old self, self)
   }
   // **Quarantine.** A damaged battery stays latched in, and gains no charge.
-  claim every method except [set_battery, tamper] { keeps_quarantine(old self, self) }
+  claim every method except [set_battery, intervene] { keeps_quarantine(old self, self) }
 
 // If a battery was in quarantine, it still is, and has the same charge.
 pub spec fn keeps_quarantine(before: Locker, after: Locker) -> Bool {
@@ -78,7 +78,7 @@ pub spec fn is_for_trip(locker: Locker, name: Name, km: Km) -> Bool {
 pub spec fn trip_of(visit: Visit) -> Km? {
   match visit.step {
     :deposit(km) | :collect(km) | :trade(km) => km
-    :take_back | :hand_back | :close => none
+    :take_back | :return_owed | :close => none
   }
 }
 
@@ -87,7 +87,7 @@ pub spec fn is_unfinished(locker: Locker) -> Bool {
   visit = locker.visit else return false
   match visit.step {
     :deposit(_) => locker.battery is none
-    :collect(_) | :take_back | :trade(_) | :hand_back => true
+    :collect(_) | :take_back | :trade(_) | :return_owed => true
     :close => false
   }
 }
@@ -117,7 +117,7 @@ spec fn is_safe(visit: Visit, inside: Battery?, held_for: Name?, awaits: Awaited
     :take_back => inside is some(pack) and pack.is_healthy() and held_for == visit.rider
     :deposit(_) =>
       awaits is none and (inside is none or (visit.is_open and held_for == visit.rider))
-    :hand_back => awaits?.rider == visit.rider
+    :return_owed => awaits?.rider == visit.rider
     :close => visit.is_open and held_for is none and awaits is none
   }
 }
@@ -203,11 +203,11 @@ pub fn Locker.offer_trade(edit self, name: Name, km: Km) {
 pub fn Locker.start_return(edit self, name: Name) {
   require @awaits?.rider == name and @visit is none
 
-  @visit = Visit { rider: name, step: :hand_back }
+  @visit = Visit { rider: name, step: :return_owed }
 }
 
-// Shuts the door if this rider is here, and unlatches it if their own battery is inside and
-// healthy. That uses the backup release, which works even if the latch is jammed.
+// Shuts the door if this rider is here, and unlatches it for step `take_back` if their deposit is
+// inside and healthy. That uses the backup release, which works even if the latch is jammed.
 pub fn Locker.give_back(edit self, name: Name) {
   if @is_visited_by(name) { @visit = none }
   if @held_for == name and @battery is some(pack) and pack.is_healthy() {
@@ -259,7 +259,7 @@ pub fn Locker.insert(edit self, name: Name, pack: Battery) {
   visit = @open_visit_by(name)
   match visit.step {
     :deposit(_) if @battery is none => @held_for = name
-    :hand_back => {
+    :return_owed => {
       @awaits = none
       @visit = Visit { ..visit, step: :close }
     }
@@ -286,7 +286,7 @@ pub fn Locker.remove_in_trade(edit self, name: Name, owed: BatteryId) -> Battery
   visit = @open_visit_by(name)
   pack = @battery.take() else panic("an offer has a battery")
   @awaits = Awaited { rider: name, battery: owed }
-  @visit = Visit { ..visit, step: :hand_back }
+  @visit = Visit { ..visit, step: :return_owed }
   pack
 }
 
@@ -317,22 +317,24 @@ pub fn Locker.set_battery(edit self, condition: Condition) -> Visit? {
   may_go_on = match (try @visit).step {
     :collect(km) | :trade(km) => pack.is_fit_for(km)
     :take_back => pack.is_healthy()
-    :deposit(_) | :hand_back | :close => true
+    :deposit(_) | :return_owed | :close => true
   }
 
   if may_go_on { none } else { @visit.take() }
 }
 
 // Returns the visit that a jam has ended, if any.
-pub fn Locker.tamper(edit self, tampering: Tampering) -> Visit? {
-  claim if (old self).is_quarantined() and tampering is not :repair {
+pub fn Locker.intervene(edit self, intervention: Intervention) -> Visit? {
+  claim if (old self).is_quarantined() and intervention is not :repair {
     @is_quarantined() and @battery == old @battery
   }
 
-  match tampering {
+  match intervention {
     :jam => {
       @is_jammed = true
-      if @visit is some(visit) and not visit.is_open and visit.step is not :take_back | :hand_back {
+      if @visit is some(visit)
+          and not visit.is_open
+          and visit.step is not :take_back | :return_owed {
         return @visit.take()
       }
     }

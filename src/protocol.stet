@@ -1,6 +1,6 @@
 // Parses a line into a request. README.md lists the commands.
 import ./battery { BatteryId, Celsius, Condition, Damage, Health, Km, Percent }
-import ./locker { Tampering }
+import ./locker { Intervention }
 import ./refusal { Refusal }
 import ./rider { Name }
 import ./world { Seconds, VanLoad }
@@ -14,7 +14,7 @@ pub type Request =
   | advance(Seconds)
   | restock(VanLoad)
   | set(BatteryId, Condition)
-  | tamper(locker: Size, Tampering)
+  | intervene(locker: Size, Intervention)
 
 // Something that a rider does.
 pub type Action =
@@ -22,7 +22,7 @@ pub type Action =
   | ride(Km)
   | swap(Km)
   | trade(Km)
-  | hand_back  // The request `return`.
+  | return_owed  // The request `return`, which is a reserved word here.
   | open(locker: Size)
   | insert(locker: Size)
   | remove(locker: Size)
@@ -36,7 +36,7 @@ pub fn parse(line: [u8]) -> Request {
     ["ride", name, km] => :act(parse_name(name), :ride(parse_km(km)))
     ["swap", name, km] => :act(parse_name(name), :swap(parse_km(km)))
     ["trade", name, km] => :act(parse_name(name), :trade(parse_km(km)))
-    ["return", name] => :act(parse_name(name), :hand_back)
+    ["return", name] => :act(parse_name(name), :return_owed)
     ["open", name, number] => :act(parse_name(name), :open(parse_locker(number)))
     ["insert", name, number] => :act(parse_name(name), :insert(parse_locker(number)))
     ["remove", name, number] => :act(parse_name(name), :remove(parse_locker(number)))
@@ -50,8 +50,8 @@ pub fn parse(line: [u8]) -> Request {
     ["advance", seconds] => :advance(valid(Seconds.of(parse_number(seconds))))
     ["restock", count] => :restock(valid(VanLoad.of(parse_number(count))))
     ["set", id, field, value] => :set(parse_battery(id), parse_condition(field, value))
-    [word, number] if Tampering.from_name(word) is some(tampering) =>
-      :tamper(parse_locker(number), tampering)
+    [word, number] if Intervention.from_name(word) is some(intervention) =>
+      :intervene(parse_locker(number), intervention)
     [word, ..] if is_command(word) => fail Refusal.bad_arguments
     else => fail Refusal.unknown_command
   }

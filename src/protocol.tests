@@ -5,7 +5,7 @@ fn line_for(request: Request) -> Text {
     :act(name, :ride(km)) => "ride {name} {km}"
     :act(name, :swap(km)) => "swap {name} {km}"
     :act(name, :trade(km)) => "trade {name} {km}"
-    :act(name, :hand_back) => "return {name}"
+    :act(name, :return_owed) => "return {name}"
     :act(name, :open(at)) => "open {name} {at + 1}"
     :act(name, :insert(at)) => "insert {name} {at + 1}"
     :act(name, :remove(at)) => "remove {name} {at + 1}"
@@ -21,9 +21,9 @@ fn line_for(request: Request) -> Text {
     :set(id, :health(percent)) => "set B{id} health {percent}"
     :set(id, :temperature(celsius)) => "set B{id} temp {celsius}"
     :set(id, :damage(damage)) => "set B{id} damage {damage.name}"
-    :tamper(at, :jam) => "jam {at + 1}"
-    :tamper(at, :break_charger) => "break_charger {at + 1}"
-    :tamper(at, :repair) => "repair {at + 1}"
+    :intervene(at, :jam) => "jam {at + 1}"
+    :intervene(at, :break_charger) => "break_charger {at + 1}"
+    :intervene(at, :repair) => "repair {at + 1}"
   }
 }
 

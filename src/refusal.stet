@@ -10,7 +10,7 @@ pub type Refusal =
   | too_many_riders
   | out_of_range  // The rider's battery wouldn't last the ride.
   | in_progress   // The rider is already at a locker.
-  | owes_battery  // The rider has yet to hand back the old battery from a trade.
+  | owes_battery  // The rider has yet to return the old battery from a trade.
   | nothing_owed
   | no_replacement   // No battery is fit for the trip.
   | no_empty_locker  // There's nowhere to put the rider's battery.

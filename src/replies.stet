@@ -75,7 +75,7 @@ fn step_name(step: Step) -> Str {
     :collect(_) => "collect"
     :take_back => "take_back"
     :trade(_) => "trade"
-    :hand_back => "return"
+    :return_owed => "return"
     :close => "close"
   }
 }

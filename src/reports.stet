@@ -9,7 +9,7 @@ const page_size = 100
 
 pub type Incident =
   | abandoned(Abandonment)
-  | failed(rider: Name)  // The swap had begun, and the cabinet couldn't finish it.
+  | failed(rider: Name)  // A swap or a trade had begun, and the cabinet couldn't finish it.
   | quarantined(locker: Size, battery: BatteryId, damage: Damage)
   | unreturned(rider: Name, locker: Size, battery: BatteryId)  // A visit ended with it still owed.
 

@@ -4,11 +4,11 @@ part journeys
 import shared_state { Table, Visitor }
 import ./battery { Battery, BatteryId, Condition, Km, is_damaging }
 import ./cabinet {
-  Cabinet, LockerCount, departures, goes_on_or_fails, is_swapping, makes_best_offers,
+  Cabinet, LockerCount, departures, goes_on_or_fails, is_exchanging, makes_best_offers,
   new_quarantines, places_deposits_well,
 }
 import ./locker {
-  Awaited, Tampering, Visit, given_back, has_same_custody, is_for_trip, is_safe_to_charge,
+  Awaited, Intervention, Visit, given_back, has_same_custody, is_for_trip, is_safe_to_charge,
   is_stocked, is_unfinished, visit_after, keeps_quarantine,
 }
 import ./refusal { Refusal }
@@ -105,17 +105,17 @@ pub type World {
   claim every method except [start_swap, start_trade] {
     every name: Name {
       every km: Km {
-        if is_swapping(@cabinet, name, km) { is_swapping(old @cabinet, name, km) }
+        if is_exchanging(@cabinet, name, km) { is_exchanging(old @cabinet, name, km) }
       }
     }
   }
   claim every method { makes_best_offers(old @cabinet, @cabinet) }
   claim every method { places_deposits_well(old @cabinet, @cabinet) }
-  claim every method except [set_battery, tamper] {
+  claim every method except [set_battery, intervene] {
     every at, before in old @cabinet.lockers { keeps_quarantine(before, @cabinet.lockers[at]) }
   }
   // A battery in a locker is only changed by time, or by a test.
-  claim every method except [advance, set_battery, tamper] {
+  claim every method except [advance, set_battery, intervene] {
     every at, before in old @cabinet.lockers {
       if before.battery is some(pack) and @cabinet.lockers[at].battery is some(same) {
         same == pack
@@ -124,10 +124,10 @@ pub type World {
   }
   // Each quarantine is reported once, as it begins, and no other is.
   claim every method { reports_quarantines(old self, self) }
-  // Only time or a closing door abandons a swap.
+  // Only time or a closing door abandons a visit.
   claim every method except [advance, close] { reports_no_abandonment(old self, self) }
   // Riding, cooling and changing hands never hide a battery's damage.
-  claim every method except [tamper] {
+  claim every method except [intervene] {
     every id: Int {
       if is_damaged(old self, id) { is_damaged(self, id) }
     }
@@ -244,11 +244,11 @@ pub fn World.start_swap(edit self, name: Name, km: Km) {
   // This is now their trip, and nobody else's changes.
   claim every other: Name {
     every trip: Km {
-      is_swapping(@cabinet, other, trip)
+      is_exchanging(@cabinet, other, trip)
         == if succeeds and other == name {
           trip == km
         } else {
-          is_swapping(old @cabinet, other, trip)
+          is_exchanging(old @cabinet, other, trip)
         }
     }
   }
@@ -352,7 +352,7 @@ fn replace_row<K: Key + Copy + Owned, V: Copy + Owned>(
 }
 
 pub fn World.close(edit self, name: Name, at: Size) {
-  // Closing a door abandons the swap only if the rider hasn't done the step.
+  // Closing a door abandons the visit only if the rider hasn't done the step.
   claim if succeeds and is_unfinished((old @cabinet.lockers)[at]) {
     new_abandonments(old self, self, at, name) == 1 and reports_departures(old self, self)
   } else {
@@ -436,7 +436,7 @@ pub fn World.advance(edit self, seconds: Seconds) {
 // ## What a test can do
 
 // Puts new batteries in the lowest vacant lockers, and returns those lockers. One that awaits an
-// owed battery isn't vacant, since its rider must always be able to hand that back.
+// owed battery isn't vacant, since its rider must always be able to return that.
 pub fn World.restock(edit self, count: VanLoad) -> List<Size> {
   claim only_adds(old self, self, count)
 
@@ -471,7 +471,7 @@ pub fn World.restock(edit self, count: VanLoad) -> List<Size> {
 
 pub fn World.set_battery(edit self, id: BatteryId, condition: Condition) {
   claim never panics except [Reports.add, Table.put, Table.remove]
-  claim drops_no_swap(old self, self)
+  claim drops_no_exchange(old self, self)
   claim every other: Int {
     is_damaged(self, other)
       == (is_damaged(old self, other) or (succeeds and other == id and is_damaging(condition)))
@@ -497,16 +497,18 @@ pub fn World.set_battery(edit self, id: BatteryId, condition: Condition) {
   }
 }
 
-pub fn World.tamper(edit self, at: Size, tampering: Tampering) {
+pub fn World.intervene(edit self, at: Size, intervention: Intervention) {
   claim succeeds == (at < @cabinet.lockers.size)
-  claim drops_no_swap(old self, self)
+  claim drops_no_exchange(old self, self)
   claim every other, before in old @cabinet.lockers {
-    if other != at or tampering is not :repair { keeps_quarantine(before, @cabinet.lockers[other]) }
+    if other != at or intervention is not :repair {
+      keeps_quarantine(before, @cabinet.lockers[other])
+    }
   }
 
   claim every id: Int {
     if is_damaged(old self, id) and not is_damaged(self, id) {
-      tampering is :repair and @cabinet.lockers.get(at)?.battery?.id == id
+      intervention is :repair and @cabinet.lockers.get(at)?.battery?.id == id
     }
   }
 
@@ -517,7 +519,7 @@ pub fn World.tamper(edit self, at: Size, tampering: Tampering) {
     @riders.get(visit.rider) is some(:carrying(_))
   }
 
-  @reports.add(@now, @cabinet.tamper(at, tampering))
+  @reports.add(@now, @cabinet.intervene(at, intervention))
 }
 
 // ## Terms for the claims
@@ -603,9 +605,9 @@ spec fn new_abandonments(before: World, after: World, at: Int, name: Name) -> In
     - times_abandoned(before.reports.history, at, name)
 }
 
-// **Rerouting.** A fault never ends a swap while there's another locker for it, or without a
-// report.
-spec fn drops_no_swap(before: World, after: World) -> Bool {
+// **Rerouting.** A fault never ends a swap or a trade while there's another locker for it, or
+// without a report.
+spec fn drops_no_exchange(before: World, after: World) -> Bool {
   history = after.reports.history
   reported = history[min(before.reports.history.size, history.size)..]
   every each in before.cabinet.lockers {
