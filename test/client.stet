@@ -34,9 +34,15 @@ pub fn Client.new(port: net.Port) -> Client {
   Client { socket: net.connect("127.0.0.1", port), lines: streams.LineReader.new(1_024) }
 }
 
-pub fn Client.read(edit self, start: Str) -> Text {
+// Returns the next line, whatever it says.
+pub fn Client.read_any(edit self) -> Text {
   if not @socket.next_line(edit @lines) { panic("the server hung up") }
-  line = @lines.line().utf8_lossy()
+  @lines.line().utf8_lossy()
+}
+
+// Returns the next line, which has to begin with `start`.
+pub fn Client.read(edit self, start: Str) -> Text {
+  line = @read_any()
   if not line.starts_with(start) { panic("expected {start}, and got {line}") }
   line
 }
@@ -68,7 +74,7 @@ pub fn Client.join_everyone(edit self) -> Size {
   for first in 0..100_000 by batch_size {
     @socket.add(List.filled_by(batch_size, at => "join {long_name(first + at)}\n").join(""))
     for rider in first..first + batch_size {
-      reply = @read("")
+      reply = @read_any()
       if reply == "err too_many_riders" { continue }
       if not reply.starts_with("ok ") or rider != joined { panic("rider {rider} got {reply}") }
       joined += 1

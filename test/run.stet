@@ -4,7 +4,7 @@
 import net
 import settings
 import tasks
-import ./client { Client, field, start_server, stop_server }
+import ./client { Client, field, long_name, start_server, stop_server }
 
 const max_riders = 100_000
 
@@ -32,33 +32,30 @@ fn main() {
   server = start_server(port, ["--lockers", "100", "--manual-clock"])
 
   var client = Client(port)
-  client.ask_each(max_riders, "ok", rider => ["join r{rider}"])
+  if client.join_everyone() != max_riders { panic("some riders couldn't join") }
   _ = client.ask("join one-more", "err too_many_riders")
 
   // There are 25 empty lockers, so that many can swap together.
-  received = tasks.map_index(25, rider => swap_battery(port, "r{rider}"))
+  received = tasks.map_index(25, rider => swap_battery(port, long_name(rider)))
   if Set.of(received).size != 25 { panic("two riders got the same battery") }
 
   // Every rider abandons a swap, and then one does so again.
-  vacancy = field(client.ask("swap r0 1"), "locker")
-  _ = client.ask("cancel r0")
-  client.ask_each(max_riders, "ok", rider => [
-    "swap r{rider} 1",
-    "open r{rider} {vacancy}",
-    "close r{rider} {vacancy}",
-  ])
-  _ = client.ask("swap r0 1")
+  first = long_name(0)
+  vacancy = field(client.ask("swap {first} 1"), "locker").to_int() else panic("it's a number")
+  _ = client.ask("cancel {first}")
+  client.make_reports(max_riders, max_riders, vacancy)
+  _ = client.ask("swap {first} 1")
   _ = client.ask("advance 86400", "ok time=86400")
   _ = client.ask("reports", "ok count=100")
   for number in 2..102 { _ = client.read("report={number} time=0 kind=abandoned ") }
   _ = client.ask("reports 100000", "ok count=1")
-  _ = client.read("report=100001 time=60 kind=abandoned rider=r0 ")
+  _ = client.read("report=100001 time=60 kind=abandoned rider={first} ")
 
   // All 75 batteries go out in trades, and their riders come back a day later.
-  awaiting = tasks.map_index(75, max_tasks: 25, rider => start_owing(port, "r{rider}"))
+  awaiting = tasks.map_index(75, max_tasks: 25, rider => start_owing(port, long_name(rider)))
   if Set.of(awaiting).size != 75 { panic("two riders traded at the same locker") }
   _ = client.ask("advance 86400")
-  _ = client.ask("trade r75 1", "err no_replacement")
+  _ = client.ask("trade {long_name(75)} 1", "err no_replacement")
 
   // Meanwhile the van fills the other 25 lockers, and none that a rider needs.
   _ = client.ask("restock 100", "ok count=25")
@@ -67,8 +64,9 @@ fn main() {
   }
 
   for rider, locker in awaiting {
-    _ = client.ask("return r{rider}", "ok step=return locker={locker} ")
-    for verb in ["open", "insert", "close"] { _ = client.ask("{verb} r{rider} {locker}") }
+    name = long_name(rider)
+    _ = client.ask("return {name}", "ok step=return locker={locker} ")
+    for verb in ["open", "insert", "close"] { _ = client.ask("{verb} {name} {locker}") }
   }
 
   stop_server(server)
