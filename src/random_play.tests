@@ -1,4 +1,4 @@
-// Three riders and a saboteur act at random, and the rules in NOTES.md are checked after each
+// Three riders and a saboteur act at random, and the cabinet's rules are checked after each
 // request. The checks read only the replies, as the fleet's app would.
 import sim
 import ./fixtures { TestWorld, stocked }
