@@ -13,7 +13,7 @@
 
 ## Other rules
 **Visits**
-- A rider's minute at a locker runs from when it's unlatched. In a trade, that one minute covers `open`, `remove`, `insert` and `close`.
+- A rider's minute at a locker runs from when it's unlatched. In a trade, that one minute covers `open`, `remove`, `insert` and `close`. Each `cancel` restarts the minute for taking back.
 - A door shuts itself when the minute runs out, at a `cancel`, and when the battery inside may no longer leave. A door that shuts is latched.
 - A jam doesn't affect a door that's already open.
 - A charger that breaks during a visit moves nobody, and only a deposit takes notice of chargers.
