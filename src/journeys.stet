@@ -36,7 +36,8 @@ fn deposit(edit world: World, name: Name, km: Km, at: Size) {
   proved require world.riders.get(name) is some(:carrying(_))
   proved require world.cabinet.lockers.get(at)?.visit == Visit { rider: name, step: :deposit(km) }
   proved require world.cabinet.lockers.any(each => each.can_offer(km))
-  claim succeeds and world.riders.get(name) is some(:deposited(_))
+  claim succeeds
+  claim world.riders.get(name) is some(:deposited(_))
   claim any each in world.cabinet.lockers {
     each.visit == Visit { rider: name, step: :collect(km) }
   }
@@ -46,7 +47,11 @@ fn deposit(edit world: World, name: Name, km: Km, at: Size) {
   world.open(name, at)
   prove world.cabinet.lockers[at].battery is none
   prove world.cabinet.lockers[at].visit == Visit { rider: name, step: :deposit(km), is_open: true }
+  prove world.cabinet.lockers[at].awaits is none
+  prove world.debt_of(name) is none
+  prove world.riders.get(name) is some(:carrying(hands)) and hands.debt is none
   world.insert(name, at)
+  prove world.riders.get(name) is some(:deposited(_))
   prove world.cabinet.lockers[at].visit == Visit { rider: name, step: :deposit(km), is_open: true }
   world.close(name, at)
 }
@@ -60,6 +65,10 @@ fn collect(edit world: World, name: Name, km: Km, at: Size) {
 
   world.open(name, at)
   world.remove(name, at)
+
+  // Only this door is left, and closing it sends them nowhere else.
+  prove world.cabinet.lockers[at].visit == Visit { rider: name, step: :close, is_open: true }
+  prove every other, each in world.cabinet.lockers { other == at or not each.is_visited_by(name) }
   world.close(name, at)
 }
 

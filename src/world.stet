@@ -282,6 +282,16 @@ pub fn World.open(edit self, name: Name, at: Size) {
 
 // A rider who owes a battery puts that one in, and keeps the other.
 pub fn World.insert(edit self, name: Name, at: Size) {
+  // A rider at the open door of their empty deposit locker isn't refused, and their visit goes on.
+  claim if (old @cabinet.lockers).get(at) is some(before)
+      and before.battery is none
+      and before.visit is some(visit)
+      and visit.rider == name
+      and visit.step is :deposit(_)
+      and visit.is_open {
+    succeeds and @cabinet.lockers[at].visit == visit
+  }
+
   hands = @hands_of(name)
   pack = (hands.debt?.owed else hands.in_use).at(@now)
   @cabinet.insert(name, at, pack)
@@ -352,6 +362,12 @@ fn replace_row<K: Key + Copy + Owned, V: Copy + Owned>(
 }
 
 pub fn World.close(edit self, name: Name, at: Size) {
+  claim succeeds
+    == old (@riders.has(name)
+      and @cabinet.lockers.get(at)?.visit is some(visit)
+      and visit.rider == name
+      and visit.is_open)
+
   // Closing a door abandons the visit only if the rider hasn't done the step.
   claim if succeeds and is_unfinished((old @cabinet.lockers)[at]) {
     new_abandonments(old self, self, at, name) == 1 and reports_departures(old self, self)
