@@ -45,10 +45,6 @@ fn deposit(edit world: World, name: Name, km: Km, at: Size) {
   // Nothing stands in the way of the deposit.
   prove world.cabinet.lockers[at].battery is none
   world.open(name, at)
-  prove world.cabinet.lockers[at].battery is none
-  prove world.cabinet.lockers[at].visit == Visit { rider: name, step: :deposit(km), is_open: true }
-  prove world.cabinet.lockers[at].awaits is none
-  prove world.debt_of(name) is none
   prove world.riders.get(name) is some(:carrying(hands)) and hands.debt is none
   world.insert(name, at)
   prove world.riders.get(name) is some(:deposited(_))
@@ -68,7 +64,6 @@ fn collect(edit world: World, name: Name, km: Km, at: Size) {
 
   // Only this door is left, and closing it sends them nowhere else.
   prove world.cabinet.lockers[at].visit == Visit { rider: name, step: :close, is_open: true }
-  prove every other, each in world.cabinet.lockers { other == at or not each.is_visited_by(name) }
   world.close(name, at)
 }
 

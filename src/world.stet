@@ -440,8 +440,10 @@ pub fn World.advance(edit self, seconds: Seconds) {
     @now += 1
     @reports.add(@now, @cabinet.tick())
 
-    // A quarantine lasts, so one that begins in this second hasn't been reported already.
+    // Each quarantine that begins in this second is reported.
     prove reports_quarantines(last, self)
+
+    // A quarantine lasts, so it hasn't been reported already.
     prove every at, before in old @cabinet.lockers {
       keeps_quarantine(before, last.cabinet.lockers[at])
         and keeps_quarantine(last.cabinet.lockers[at], @cabinet.lockers[at])
